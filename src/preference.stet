@@ -1,0 +1,142 @@
+// Reads a preference, such as "quality >= 2 * speed" or "10% <= cost <= 40%".
+import scan
+import unicode
+import ./fraction { Fraction }
+import ./weights { Row }
+
+pub data Unreadable { message: Text }
+
+// Two names are the same if they differ only in case or in spacing.
+pub fn name_key(name: Str) -> Text { unicode.words(unicode.name_key(name)).join(" ") }
+
+type Comparison = at_least | at_most | equal
+
+// A multiplier for each criterion. Since the weights add up to one, a number that stands alone is
+// the same as that multiple of every weight.
+type Sum = List<Fraction>
+
+type Parser {
+  scanner: scan.Scanner,
+  criteria: [Text],
+  largest_multiplier: Fraction,
+  lone_numbers: List<(Str, Fraction)> = [],
+}
+
+const number_characters = ascii_set("0123456789./%")
+
+fn Parser.expected(self, what: Str) -> Unreadable {
+  rest = @scanner.rest.trim()
+  place = if rest.is_empty() { "the end of the line" } else { "\"{rest}\"" }
+  Unreadable { message: "expected {what} at {place}" }
+}
+
+fn Parser.expected_criterion(self) -> Unreadable {
+  @expected("a criterion ({@criteria.join(", ")})")
+}
+
+// A name may have spaces or hyphens in it, so this takes the longest one that comes next.
+fn Parser.criterion(edit self) -> Size? {
+  _ = @scanner.skip_to_token()
+  var longest: Size? = none, key_size = 0
+  for at, name in @criteria {
+    key = name_key(name)
+    after = @scanner.rest.strip_prefix(key) else continue
+    is_cut_short =
+      scan.new(after).peek() is some(next) and (unicode.is_letter(next) or next.is_digit())
+    if not is_cut_short and key.size > key_size {
+      longest = at
+      key_size = key.size
+    }
+  }
+
+  if longest is some(at) { _ = @scanner.eat(name_key(@criteria[at])) }
+  longest
+}
+
+fn Parser.number(edit self) -> (Str, Fraction)? {
+  text = @scanner.eat_word(number_characters)
+  if text.is_empty() { return none }
+  number = fraction.parse(text) else fail Unreadable { message: "\"{text}\" isn't a number" }
+  (text, number)
+}
+
+fn Parser.eat_times(edit self) -> Bool { @scanner.eat_token("*") or @scanner.eat_token("×") }
+
+// Reads "speed", "2 * speed", "2 speed", "speed * 2" or "20%".
+fn Parser.term(edit self) -> Sum {
+  if @criterion() is some(criterion) {
+    if not @eat_times() { return @multiple(Fraction.whole(1), criterion) }
+    (_, multiplier) = @number() else fail @expected("a number")
+    return @multiple(multiplier, criterion)
+  }
+
+  (text, number) = @number() else fail @expected("a number or a criterion ({@criteria.join(", ")})")
+  has_times = @eat_times()
+  if @criterion() is some(criterion) { return @multiple(number, criterion) }
+  if has_times { fail @expected_criterion() }
+  @lone_numbers.push((text, number))
+  List.filled(@criteria.size, number)
+}
+
+fn Parser.multiple(edit self, multiplier: Fraction, criterion: Size) -> Sum {
+  if multiplier.sub(@largest_multiplier).sign() > 0 { @largest_multiplier = multiplier }
+  var sum = List.filled(@criteria.size, Fraction.whole(0))
+  sum[criterion] = multiplier
+  sum
+}
+
+fn Parser.sum(edit self) -> Sum {
+  var sum = List.filled(@criteria.size, Fraction.whole(0))
+  var is_subtracted = @scanner.eat_token("-")
+  loop {
+    for at, number in @term() {
+      sum[at] = if is_subtracted { sum[at].sub(number) } else { sum[at].add(number) }
+    }
+
+    is_subtracted = @scanner.eat_token("-")
+    if not is_subtracted and not @scanner.eat_token("+") { return sum }
+  }
+}
+
+fn Parser.comparison(edit self) -> Comparison {
+  if @scanner.eat_token(">=") or @scanner.eat_token("≥") { return :at_least }
+  if @scanner.eat_token("<=") or @scanner.eat_token("≤") { return :at_most }
+  if @scanner.eat_token("==") or @scanner.eat_token("=") { return :equal }
+  if @scanner.peek() is some('<' | '>') {
+    fail Unreadable {
+      message: "use >= or <=, with a margin if you want one, as in \"a >= b + 5%\"",
+    }
+  }
+
+  fail @expected(">=, <= or =")
+}
+
+// "cost <= 40" would quietly allow every weighting, when it almost surely means 40%.
+fn Parser.check_percent_signs(self) {
+  for (text, number) in @lone_numbers {
+    if not text.ends_with("%") and number.sub(@largest_multiplier).sign() > 0 {
+      fail Unreadable { message: "the weights add up to 1, so did you mean {text}%?" }
+    }
+  }
+}
+
+fn surplus(larger: Sum, smaller: Sum) -> Row {
+  fraction.in_proportion(List.filled_by(larger.size, at => larger[at].sub(smaller[at])))
+}
+
+// Returns rows whose weighted totals are all zero or more exactly when the preference holds.
+pub fn parse(text: Str, criteria: [Text]) -> List<Row> {
+  key = name_key(text)
+  var parser = Parser { scanner: scan.new(key), criteria, largest_multiplier: Fraction.whole(1) }
+  var rows = List<Row>(), left = parser.sum()
+  while rows.is_empty() or parser.scanner.skip_to_token() is not none {
+    comparison = parser.comparison()
+    right = parser.sum()
+    if comparison is :at_least | :equal { rows.push(surplus(left, right)) }
+    if comparison is :at_most | :equal { rows.push(surplus(right, left)) }
+    left = right
+  }
+
+  parser.check_percent_signs()
+  rows
+}

@@ -1,0 +1,54 @@
+import ./helpers { row_of }
+
+const usual: List<Text> = ["speed", "cost", "quality"]
+
+fn problem_with(text: Str) -> Text {
+  _ = parse(text, usual) catch e { return e.message }
+  "none"
+}
+
+test "the ways to say that quality counts at least twice as much as speed" {
+  text = each(
+    "quality >= 2 * speed",
+    "Quality>=2speed",
+    "speed * 2 <= QUALITY",
+    "2 × speed ≤ quality",
+    "speed <= 50% * quality",
+    "quality - speed ≥ speed",
+    "-speed + 1/2 quality >= 0",
+  )
+
+  expect parse(text, usual) == [row_of([-2, 0, 1])]
+}
+
+test "a number that stands alone is a share of all the weight" {
+  expect parse(each("cost >= 20%", "cost >= 0.2", "cost >= 1/5"), usual) == [row_of([-1, 4, -1])]
+  expect parse("quality >= speed + 10%", usual) == [row_of([-11, -1, 9])]
+  expect parse("10 speed + 5 cost <= 7", usual) == [row_of([-3, 2, 7])]
+}
+
+test "an equality and a chain each give two rows" {
+  expect parse("speed = cost", usual) == [row_of([1, -1, 0]), row_of([-1, 1, 0])]
+  expect parse("10% <= cost <= 40%", usual) == [row_of([-1, 9, -1]), row_of([2, -3, 2])]
+}
+
+test "a name may have spaces, hyphens, digits and accents" {
+  criteria: List<Text> = ["time", "Time to hire", "90-day retention", "Qualité"]
+  expect parse("time  to hire-time >= 2 90-day retention + QUALITÉ", criteria)
+    == [row_of([-1, 1, -2, -1])]
+}
+
+test "says what's wrong, and where" {
+  expect problem_with("speedy >= cost")
+    == "expected a number or a criterion (speed, cost, quality) at \"speedy >= cost\""
+  expect problem_with("cost >= 2 * sped")
+    == "expected a criterion (speed, cost, quality) at \"sped\""
+  expect problem_with("cost") == "expected >=, <= or = at the end of the line"
+  expect problem_with("cost >= speed quality") == "expected >=, <= or = at \"quality\""
+  expect problem_with("cost * speed >= 0") == "expected a number at \"speed >= 0\""
+  expect problem_with("cost >= 1/0") == "\"1/0\" isn't a number"
+  expect problem_with("cost <= 40") == "the weights add up to 1, so did you mean 40%?"
+  expect problem_with("cost > speed").starts_with("use >= or <=")
+}
+
+test "no text makes it panic" (text: Text) { _ = problem_with(text) }
