@@ -1,0 +1,190 @@
+// Reads a scorecard file, whose format README.md describes.
+import big { Integer }
+import csv
+import unicode
+import ./fraction { Fraction }
+import ./preference { name_key }
+import ./scorecard { Option, Preference, Scorecard }
+import ./weights { Weights }
+
+// `line` is none if no one line is at fault.
+pub data Mistake { line: Int?, message: Text }
+
+data Line { number: Int, text: Str }
+
+fn Line.mistake(self, message: Str) -> Mistake { Mistake { line: @number, message } }
+
+type Section = scores | agreed | current
+
+// A # only begins a comment if it stands alone, since names such as "#1 Staffing" have one too.
+fn without_comment(line: Str) -> Str {
+  for at, byte in line.bytes {
+    if byte == '#'
+        and (at == 0 or line[at - 1].is_space())
+        and (at + 1 == line.size or line[at + 1].is_space()) {
+      return line[..at]
+    }
+  }
+
+  line
+}
+
+// Returns the lines under one heading, without comments or blank lines.
+fn lines_of(file: Str, wanted: Section) -> List<Line> {
+  var lines = List<Line>(), section: Section? = none
+  for index, whole_line in file.trim_prefix("\u{feff}").lines() {
+    line = Line { number: index + 1, text: without_comment(whole_line) }
+    text = unicode.trim(line.text)
+    if text.is_empty() { continue }
+    if text.starts_with("[") and text.ends_with("]") {
+      section = Section.from_name(name_key(text.trim_prefix("[").trim_suffix("]")))
+    } else if section == wanted {
+      lines.push(line)
+    }
+
+    if section is none {
+      fail line.mistake("expected [scores], [agreed] or [current]")
+    }
+  }
+
+  lines
+}
+
+fn Line.cells(self, separator: csv.Separator) -> List<Text> {
+  rows = csv.rows(@text.trim_chars(" "), separator) catch e { fail @mistake("{e.kind.message()}") }
+  [cells] = rows else fail @mistake("expected one row of the table")
+  cells.map(cell => copy unicode.trim(cell))
+}
+
+fn Line.read_number(self, text: Str) -> Fraction {
+  fraction.parse(text) else fail @mistake("\"{text}\" isn't a number")
+}
+
+// Checks a new option's or criterion's name, and adds it to those that are taken.
+fn Line.reserve_name(self, name: Str, edit taken: Set<Text>) {
+  if name.is_empty() { fail @mistake("a name is missing") }
+  if name.char_list().any(char => char.is_unsafe_to_print()) {
+    fail @mistake("\"{name}\" has a control character in it")
+  }
+
+  if not taken.add(name_key(name)) { fail @mistake("\"{name}\" is there twice") }
+}
+
+data Column { name: Text, is_lower_better: Bool }
+
+fn Line.columns(self, separator: csv.Separator) -> List<Column> {
+  cells = @cells(separator)
+  if cells.size < 2 {
+    fail @mistake("expected headings, such as \"agency, speed, cost\"")
+  }
+
+  var columns = List<Column>(), taken = Set<Text>()
+  for heading in cells[1..] {
+    (before, remark) = heading.cut_last('(')
+    is_lower_better = remark is some(words) and name_key(words) == "lower is better)"
+    name = if is_lower_better { unicode.trim(before) } else { heading[..] }
+    @reserve_name(name, edit taken)
+
+    // If a near miss became part of the name, the scores would silently count the wrong way.
+    if name_key(name).contains("low") and name_key(name).contains("better") {
+      fail @mistake("if lower is better, end the heading with exactly \"(lower is better)\"")
+    }
+
+    // A preference couldn't tell such a name from a number.
+    if not name.char_list().any(unicode.is_letter) {
+      fail @mistake("expected the name of a criterion, not \"{name}\"")
+    }
+
+    columns.push(Column { name, is_lower_better })
+  }
+
+  columns
+}
+
+data Table { criteria: List<Text>, options: List<Option>, scale: Integer }
+
+fn read_scores(lines: [Line]) -> Table {
+  header = lines.first() else fail Mistake { line: none, message: "there are no [scores]" }
+  separator: csv.Separator = if header.text.has('\t') and not header.text.has(',') {
+    '\t'
+  } else {
+    ','
+  }
+
+  columns = header.columns(separator)
+  if lines.size == 1 {
+    fail header.mistake("there are no options under these headings")
+  }
+
+  var entries = List<(Text, List<Fraction>)>(), taken = Set<Text>()
+  for line in lines[1..] {
+    cells = line.cells(separator)
+    if cells.size != columns.size + 1 {
+      fail line.mistake("expected a name and {columns.size.with_noun("score", "scores")}")
+    }
+
+    line.reserve_name(cells[0], edit taken)
+    var scores = List<Fraction>()
+    for at, column in columns {
+      score = line.read_number(cells[at + 1])
+      scores.push(if column.is_lower_better { score.neg() } else { score })
+    }
+
+    entries.push((cells[0], scores))
+  }
+
+  scale = fraction.common_denominator(entries.flat_map(((_, scores)) => scores))
+  Table {
+    criteria: columns.map(column => column.name),
+    options: entries.map(((name, scores)) => Option {
+      name,
+      scores: fraction.scale_up(scores, scale),
+    }),
+    scale,
+  }
+}
+
+fn Line.preference(self, criteria: [Text]) -> Preference {
+  rows = preference.parse(@text, criteria) catch e { fail @mistake(e.message) }
+  Preference { line: @number, text: unicode.words(@text).join(" "), rows }
+}
+
+fn read_current(lines: [Line], criteria: [Text]) -> Weights? {
+  last = try lines.last()
+  var given = Map<Size, Fraction>(), sum = Fraction.whole(0), has_percentage = false
+  for line in lines {
+    (name, some(value)) = line.text.cut_last('=')
+      else fail line.mistake("expected a weight, such as \"{criteria[0]} = 20%\"")
+    criterion = criteria.find_where(each => name_key(each) == name_key(name))
+      else fail line.mistake("\"{unicode.trim(name)}\" isn't a criterion ({criteria.join(", ")})")
+    if given.has(criterion) {
+      fail line.mistake("{criteria[criterion]} already has a weight")
+    }
+
+    weight = line.read_number(unicode.trim(value))
+    if weight.sign() < 0 { fail line.mistake("a weight can't be negative") }
+    given[criterion] = weight
+    sum = sum.add(weight)
+    if value.has('%') { has_percentage = true }
+  }
+
+  var shares = List<Fraction>()
+  for criterion, name in criteria {
+    shares.push(given.get(criterion) else fail last.mistake("{name} has no current weight"))
+  }
+
+  if has_percentage and sum != Fraction.whole(1) {
+    fail last.mistake("the current weights add up to {sum.as_share()}, not 100%")
+  }
+
+  weights = Weights.from_parts(fraction.in_proportion(shares))
+    else fail last.mistake("the current weights are all zero")
+  weights
+}
+
+pub fn read(file: Str) -> Scorecard {
+  Table { criteria, options, scale } = read_scores(lines_of(file, :scores))
+  preferences = lines_of(file, :agreed).map(line => line.preference(criteria))
+  current = read_current(lines_of(file, :current), criteria)
+  Scorecard { criteria, options, scale, preferences, current }
+}

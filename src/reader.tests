@@ -1,0 +1,82 @@
+import ./fraction { integer }
+import ./helpers { row_of, weights_of }
+
+const every_part = """
+  # A comment
+  [agreed]
+  speed  >= cost  # Ann's idea
+
+  [ Scores ]
+  agency, speed, cost (Lower is better)
+  "Smith, Jones", 1.5, 2
+  #1 Staffing,    1/3, -4
+
+  [current]
+  Cost = 3
+  speed = 1
+  """
+
+test "reads every part of a file, in any order" {
+  card = read(each(every_part, "\u{feff}" + every_part.replace("\n", "\r\n")))
+  expect card.criteria == ["speed", "cost"]
+  expect card.scale == integer(6)
+  expect card.options == [
+    Option { name: "Smith, Jones", scores: row_of([9, -12]) },
+    Option { name: "#1 Staffing", scores: row_of([2, 24]) },
+  ]
+  expect card.preferences
+    == [Preference { line: 3, text: "speed >= cost", rows: [row_of([1, -1])] }]
+  expect card.current == weights_of([1, 3])
+  expect card.total(0, weights_of([1, 3])).as_number() == "-9/8 (~-1.12)"
+}
+
+test "reads a table that's pasted from a spreadsheet, and needs no other part" {
+  card = read("[scores]\n\tspeed\tcost\nSmith, Jones\t1\t2\n")
+  expect card.criteria == ["speed", "cost"]
+  expect card.options == [Option { name: "Smith, Jones", scores: row_of([1, 2]) }]
+  expect card.preferences.is_empty() and card.current is none
+}
+
+fn mistake_in(file: Str) -> Text {
+  _ = read(file) catch e { return "{e.line else 0}: {e.message}" }
+  "none"
+}
+
+test "names a mistake in the layout or the headings" {
+  expect mistake_in("") == "0: there are no [scores]"
+  expect mistake_in(each("a, b", "[score]")) == "1: expected [scores], [agreed] or [current]"
+  expect mistake_in("[scores]\nx; a") == "2: expected headings, such as \"agency, speed, cost\""
+  expect mistake_in("[scores]\nx, a") == "2: there are no options under these headings"
+  expect mistake_in("[scores]\nx, a, A") == "2: \"A\" is there twice"
+  expect mistake_in("[scores]\nx, a (low = better)").starts_with("2: if lower is better, end")
+  expect mistake_in("[scores]\nx, a,") == "2: a name is missing"
+  expect mistake_in("[scores]\nAcme, 7, 8") == "2: expected the name of a criterion, not \"7\""
+}
+
+test "names a mistake further down" {
+  top = "[scores]\nx, a, b\nAcme, 1, 2\n"
+  expect mistake_in(top + each("Bolt, 1", "Bolt, 1, 2, 3")) == "4: expected a name and 2 scores"
+  expect mistake_in(top + "Bolt, 1, n/a") == "4: \"n/a\" isn't a number"
+  expect mistake_in(top + "ACME, 1, 2") == "4: \"ACME\" is there twice"
+  expect mistake_in(top + "\"Bolt, 1, 2") == "4: a quote isn't closed"
+  expect mistake_in(top + "B\u{1b}t, 1, 2") == "4: \"B\u{1b}t\" has a control character in it"
+  expect mistake_in(top + "[agreed]\na") == "5: expected >=, <= or = at the end of the line"
+}
+
+test "names a mistake in the current weights" {
+  top = "[scores]\nx, a, b\nAcme, 1, 2\n[current]\n"
+  expect mistake_in(top + "a 1") == "5: expected a weight, such as \"a = 20%\""
+  expect mistake_in(top + "c = 1") == "5: \"c\" isn't a criterion (a, b)"
+  expect mistake_in(top + "a = 1") == "5: b has no current weight"
+  expect mistake_in(top + "a = 1\na = 2") == "6: a already has a weight"
+  expect mistake_in(top + "a = -1") == "5: a weight can't be negative"
+  expect mistake_in(top + "a = 0\nb = 0") == "6: the current weights are all zero"
+  expect mistake_in(top + "a = 60%\nb = 30%") == "6: the current weights add up to 90%, not 100%"
+}
+
+test "a damaged file doesn't make it panic" (position: u16, new_byte: u8?) {
+  var file = copy every_part.bytes
+  at = Int(position) % file.size
+  if new_byte is some(byte) { file[at] = byte } else { file.truncate(at) }
+  _ = mistake_in(file.utf8_lossy())
+}

@@ -1,0 +1,42 @@
+// What a team has entered, and the terms that the claims about it use.
+import big { Integer }
+import ./fraction { Fraction }
+import ./search { none_negative }
+import ./weights { Row, Weights, weighed }
+
+// Higher is always better here: where lower is better, the scores have been negated.
+pub data Option { name: Text, scores: Row }
+
+// One line of the agreement. It holds when none of its rows has a negative total.
+pub data Preference { line: Int, text: Text, rows: List<Row> }
+
+pub data Scorecard {
+  criteria: List<Text>,
+  options: List<Option>,
+  scale: Integer,  // Every score has been multiplied by this, to make it whole.
+  preferences: List<Preference>,
+  current: Weights?,
+}
+
+pub spec fn all_hold(preferences: [Preference], weights: Weights) -> Bool {
+  every preference in preferences { none_negative(preference.rows, weights) }
+}
+
+pub spec fn Scorecard.accepts(self, weights: Weights) -> Bool {
+  weights.parts.size == @criteria.size and all_hold(@preferences, weights)
+}
+
+// An option's weighted total, on a scale that's the same for all the options.
+pub spec fn Scorecard.points(self, option: Int, weights: Weights) -> Int {
+  if 0 <= option < @options.size { weighed(@options[option].scores, weights) } else { 0 }
+}
+
+// A tie for first place counts.
+pub spec fn Scorecard.is_first(self, option: Int, weights: Weights) -> Bool {
+  every rival in 0..@options.size { @points(option, weights) >= @points(rival, weights) }
+}
+
+// An option's weighted total, in the units that its scores were entered in.
+pub fn Scorecard.total(self, option: Size, weights: Weights) -> Fraction {
+  Fraction(weights.weigh(@options[option].scores), weights.whole.mul(@scale))
+}
