@@ -40,3 +40,20 @@ pub spec fn Scorecard.is_first(self, option: Int, weights: Weights) -> Bool {
 pub fn Scorecard.total(self, option: Size, weights: Weights) -> Fraction {
   Fraction(weights.weigh(@options[option].scores), weights.whole.mul(@scale))
 }
+
+pub fn rows_of(preferences: [Preference]) -> List<Row> {
+  claim every weights: Weights {
+    none_negative(result, weights) == all_hold(preferences, weights)
+  }
+
+  var rows = List<Row>()
+  for at, preference in preferences {
+    invariant every weights: Weights {
+      none_negative(rows, weights) == all_hold(preferences[..at], weights)
+    }
+
+    rows.extend(preference.rows)
+  }
+
+  rows
+}

@@ -1,0 +1,38 @@
+// A slow, plain model for three criteria, which shares no code with the program.
+//
+// The weightings form a triangle, and each question is about a polygon inside it whose sides lie on
+// known lines. So it's enough to try every point where two of those lines cross.
+import ./helpers { Sketch }
+
+// Three numbers: a row, or weights that are still to be divided by their sum.
+pub type Triple = [Int; 3]
+
+pub fn dot(a: Triple, b: Triple) -> Int { a[0] * b[0] + a[1] * b[1] + a[2] * b[2] }
+
+pub fn agreed_rows(sketch: Sketch) -> List<Triple> {
+  sketch.agreed.map(row => [row[0], row[1], row[2]])
+}
+
+// Returns the weights in lowest terms that give both rows a total of zero, if there's just one.
+fn crossing(a: Triple, b: Triple) -> Triple? {
+  (x, y, z) = (a[1] * b[2] - a[2] * b[1], a[2] * b[0] - a[0] * b[2], a[0] * b[1] - a[1] * b[0])
+  if x + y + z == 0 { return none }
+  divisor = x.abs().gcd(y.abs()).gcd(z.abs()) * (x + y + z).sign()
+  [x / divisor, y / divisor, z / divisor]
+}
+
+// Returns the acceptable weights where two lines cross, among the region's sides and `more_lines`.
+pub fn crossings(agreed: [Triple], more_lines: [Triple] = []) -> List<Triple> {
+  var sides: List<Triple> = [[1, 0, 0], [0, 1, 0], [0, 0, 1]]
+  sides.extend(agreed)
+  var lines = copy sides, points = List<Triple>()
+  lines.extend(more_lines)
+  for at, a in lines {
+    for b in lines[..at] {
+      point = crossing(a, b) else continue
+      if sides.all(side => dot(side, point) >= 0) { _ = points.push_unique(point) }
+    }
+  }
+
+  points
+}
