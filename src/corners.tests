@@ -1,0 +1,65 @@
+import ./helpers { Sketch, card_of, weights_of }
+import ./model
+import ./reader
+import ./scorecard
+import ./search
+import ./simplex { Constraint }
+
+fn corners_of(agreed: Str) -> List<Weights> { find_corners(card_of("Acme, 1, 2, 3", agreed)) }
+
+test "with nothing agreed, each corner is one criterion" {
+  expect corners_of("") == [weights_of([1, 0, 0]), weights_of([0, 1, 0]), weights_of([0, 0, 1])]
+}
+
+test "an order of importance has the well-known corners and average" {
+  corners = corners_of("a >= b >= c")
+  expect corners == [weights_of([1, 0, 0]), weights_of([1, 1, 0]), weights_of([1, 1, 1])]
+  expect average(corners) == weights_of([11, 5, 2])
+}
+
+test "the region may be a line, a point or empty" {
+  expect corners_of("c = 2 a") == [weights_of([1, 0, 2]), weights_of([0, 1, 0])]
+  expect corners_of("a = b = c\na = b") == [weights_of([1, 1, 1])]
+  expect corners_of("a >= 60%\nb >= 60%") == []
+}
+
+test "finds the same corners as the model" (sketch: Sketch) {
+  found = find_corners(sketch.card())
+  expected = model.crossings(model.agreed_rows(sketch)).map(point => weights_of(point))
+  expect found.size == expected.size and expected.all(corner => found.has(corner))
+}
+
+// Whether some blend of the corners is the point.
+fn is_blend(point: Weights, corners: [Weights]) -> Bool {
+  var constraints = List<Constraint>()
+  for at, part in point.parts {
+    row = corners.map(corner => corner.parts[at])
+    constraints.push(Constraint { row, at_least: part })
+    constraints.push(Constraint { row: row.map(number => number.neg()), at_least: part.neg() })
+  }
+
+  simplex.minimize(corners.map(_ => integer(1)), constraints) is :optimal(_)
+}
+
+type Lean = Int where -1 <= it <= 2
+
+data Space { agreed: List<[Lean; 5]>, aim: [i8; 5] } where agreed.size <= 7
+
+// The model is flat, so with five criteria the corners are compared with the simplex method.
+test "with five criteria, no corner is missing or spare" (space: Space) {
+  agreed = space.agreed.map(row => helpers.row_of(row.map(number => Int(number))))
+  var card = reader.read("[scores]\nname, a, b, c, d, e\nAcme, 1, 1, 1, 1, 1")
+  card.preferences = [scorecard.Preference { line: 1, text: "", rows: agreed }]
+  corners = find_corners(card)
+  for corner in corners {
+    expect agreed.all(row => not corner.weigh(row).negative)
+    expect corners.count(other => other == corner) == 1
+    expect not is_blend(corner, corners.filter(other => other != corner))
+  }
+
+  // The acceptable weights that go farthest in any direction are a blend of the corners.
+  aim = helpers.row_of(space.aim.map(number => Int(number) + 200))
+  farthest = search.find_weights(5, agreed, [aim])
+  expect (farthest is none) == corners.is_empty()
+  if farthest is some(point) { expect is_blend(point, corners) }
+}
