@@ -1,6 +1,17 @@
+Current weights
+  speed  cost  quality
+  15%    25%   60%
+
+Ranking at the current weights
+  1.  Northstar   7.55
+  2.  Brightpath  7.3
+  3.  Keystone    6.7
+  3.  Harbor      6.7
+  5.  Meridian    6.55
+
 The acceptable weights have 4 corners
-  speed           cost  quality
-  4/15 (~26.67%)  20%   8/15 (~53.33%)
-  1/6 (~16.67%)   50%   1/3 (~33.33%)
-  10%             50%   40%
-  10%             20%   70%
+  speed           cost  quality         first there
+  4/15 (~26.67%)  20%   8/15 (~53.33%)  Brightpath
+  1/6 (~16.67%)   50%   1/3 (~33.33%)   Keystone
+  10%             50%   40%             Keystone
+  10%             20%   70%             Northstar

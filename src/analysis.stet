@@ -1,10 +1,14 @@
 // Answers every question about a scorecard, once its preferences are known to be compatible.
 import ./conflicts { Conflict, are_compatible, find_conflicts }
-import ./corners { find_corners }
+import ./corners { average, find_corners }
 import ./scorecard { Scorecard }
 import ./weights { Weights }
 
-pub data Findings { corners: List<Weights> }
+pub data Findings {
+  corners: List<Weights>,
+  current: Weights,  // The team's own, or else the average of the corners.
+  leaders: List<Size>,
+}
 
 pub type Outcome = contradictory(List<Conflict>) | ranked(Findings)
 
@@ -19,5 +23,7 @@ pub fn analyze(card: Scorecard) -> Outcome {
   conflicts = find_conflicts(card)
   if not conflicts.is_empty() { return :contradictory(conflicts) }
 
-  :ranked(Findings { corners: find_corners(card) })
+  corners = find_corners(card)
+  current = card.current else average(corners)
+  :ranked(Findings { corners, current, leaders: card.leaders(current) })
 }

@@ -13,6 +13,16 @@ fn indented_table(rows: [Cells]) -> Text {
 
 fn shares(weights: Weights) -> Cells { weights.shares().map(share => share.as_share()) }
 
+// Joins words as in "a, b and c".
+fn listed(words: [Text]) -> Text {
+  if words.size <= 1 { return words.join("") }
+  "{words[..words.size - 1].join(", ")} and {words[words.size - 1]}"
+}
+
+fn names(card: Scorecard, options: [Size]) -> Text {
+  listed(options.map(option => card.options[option].name))
+}
+
 fn quoted(preferences: [Preference]) -> Text {
   indented_table(preferences.map(preference => ["line {preference.line}:", preference.text]))
 }
@@ -27,14 +37,52 @@ fn conflicts_section(conflicts: [Conflict]) -> Text {
   text
 }
 
+fn current_weights_section(card: Scorecard, current: Weights) -> Text {
+  var text = if card.current is none {
+    "Current weights (none were given, so these are the average of the corners)\n"
+  } else {
+    "Current weights\n"
+  }
+
+  text.add(indented_table([card.criteria, shares(current)]))
+  broken = card.preferences.filter(each => each.rows.any(row => current.weigh(row).negative))
+  if not broken.is_empty() {
+    text.add("\nThe current weights aren't acceptable, because they break:\n{quoted(broken)}")
+  }
+
+  text
+}
+
+// Options with the same total share a place.
+fn ranking_section(card: Scorecard, current: Weights) -> Text {
+  totals = card.options.map(option => current.weigh(option.scores))
+  var order = card.all_options()
+  order.sort_with((a, b) => totals[a].compare(totals[b]) > 0)
+
+  var rows = List<Cells>(), place = 1
+  for at, option in order {
+    if at > 0 and totals[option] != totals[order[at - 1]] { place = at + 1 }
+    rows.push(["{place}.", card.options[option].name, card.total(option, current).as_number()])
+  }
+
+  "Ranking at the current weights\n{indented_table(rows)}"
+}
+
 fn corners_section(card: Scorecard, corners: [Weights]) -> Text {
-  var rows: List<Cells> = [card.criteria]
-  for corner in corners { rows.push(shares(corner)) }
+  var rows: List<Cells> = [card.criteria + ["first there"]]
+  for corner in corners {
+    rows.push(shares(corner) + [names(card, card.leaders(corner))])
+  }
+
   "The acceptable weights have {corners.size.with_noun("corner", "corners")}\n{indented_table(rows)}"
 }
 
 fn findings_sections(card: Scorecard, findings: Findings) -> List<Text> {
-  [corners_section(card, findings.corners)]
+  [
+    current_weights_section(card, findings.current),
+    ranking_section(card, findings.current),
+    corners_section(card, findings.corners),
+  ]
 }
 
 pub fn write(card: Scorecard, outcome: Outcome) -> Text {

@@ -1,8 +1,8 @@
 // What a team has entered, and the terms that the claims about it use.
 import big { Integer }
-import ./fraction { Fraction }
+import ./fraction { Fraction, integer }
 import ./search { none_negative }
-import ./weights { Row, Weights, weighed }
+import ./weights { Row, Weights, add_multiple, weighed }
 
 // Higher is always better here: where lower is better, the scores have been negated.
 pub data Option { name: Text, scores: Row }
@@ -34,6 +34,51 @@ pub spec fn Scorecard.points(self, option: Int, weights: Weights) -> Int {
 // A tie for first place counts.
 pub spec fn Scorecard.is_first(self, option: Int, weights: Weights) -> Bool {
   every rival in 0..@options.size { @points(option, weights) >= @points(rival, weights) }
+}
+
+pub fn Scorecard.all_options(self) -> List<Size> {
+  claim result.size == @options.size and every at, option in result { option == at }
+
+  List.filled_by(@options.size, option => Size(option))
+}
+
+// Returns the row whose total is how far the option is ahead of its rival.
+pub fn Scorecard.lead(self, option: Size, rival: Size) -> Row {
+  claim every weights: Weights {
+    weighed(result, weights) == @points(option, weights) - @points(rival, weights)
+  }
+
+  add_multiple(@options[option].scores, integer(-1), @options[rival].scores)
+}
+
+// Returns the options that come first under these weights.
+pub fn Scorecard.leaders(self, weights: Weights) -> List<Size> {
+  claim every option in result { option < @options.size and @is_first(option, weights) }
+  claim every option in 0..@options.size {
+    if @is_first(option, weights) { result.has(option) }
+  }
+
+  var leaders = List<Size>(), best: Integer? = none
+  for at, option in @options {
+    invariant if best is some(top) {
+      leaders.size > 0
+        and every leader in leaders { leader < at and @points(leader, weights) == top.value() }
+        and every done in 0..at { @points(done, weights) < top.value() or leaders.has(done) }
+    } else {
+      at == 0 and leaders.is_empty()
+    }
+
+    total = weights.weigh(option.scores)
+    order = if best is some(top) { total.compare(top) } else { 1 }
+    if order > 0 {
+      leaders.clear()
+      best = total
+    }
+
+    if order >= 0 { leaders.push(at) }
+  }
+
+  leaders
 }
 
 // An option's weighted total, in the units that its scores were entered in.

@@ -1,0 +1,28 @@
+import ./helpers { card_of }
+
+fn report_on(options: Str, agreed: Str = "") -> Text {
+  card = card_of(options, agreed)
+  write(card, analysis.analyze(card))
+}
+
+test "without current weights it uses the average of the corners, and says so" {
+  expect report_on("Acme, 1, 2, 3", "a = 0").contains("""
+    Current weights (none were given, so these are the average of the corners)
+      a   b    c
+      0%  50%  50%
+    """)
+}
+
+test "options with the same total share a place" {
+  expect report_on("Acme, 0, 0, 1\nBolt, 1, 2, 3\nCrux, 3, 2, 1").contains("""
+    Ranking at the current weights
+      1.  Bolt  2
+      1.  Crux  2
+      3.  Acme  1/3 (~0.33)
+    """)
+}
+
+test "names the preferences that the current weights break" {
+  text = report_on("Acme, 1, 2, 3\n[current]\na = 1\nb = 1\nc = 1", "a >= b\nc >= 2 a")
+  expect text.contains("aren't acceptable, because they break:\n  line 3:  c >= 2 a\n\n")
+}
