@@ -9,6 +9,16 @@ Ranking at the current weights
   3.  Harbor      6.7
   5.  Meridian    6.55
 
+Who can win
+                       speed           cost            quality
+  Northstar   wins at  10%             20%             70%
+  Brightpath  wins at  5/23 (~21.74%)  8/23 (~34.78%)  10/23 (~43.48%)
+  Keystone    wins at  10%             50%             40%
+
+Who is ruled out
+  Harbor    always trails at least one of Northstar and Keystone
+  Meridian  always trails Northstar
+
 The acceptable weights have 4 corners
   speed           cost  quality         first there
   4/15 (~26.67%)  20%   8/15 (~53.33%)  Brightpath

@@ -2,7 +2,9 @@
 //
 // The weightings form a triangle, and each question is about a polygon inside it whose sides lie on
 // known lines. So it's enough to try every point where two of those lines cross.
+import arrays
 import ./helpers { Sketch }
+import ./weights { Weights }
 
 // Three numbers: a row, or weights that are still to be divided by their sum.
 pub type Triple = [Int; 3]
@@ -35,4 +37,29 @@ pub fn crossings(agreed: [Triple], more_lines: [Triple] = []) -> List<Triple> {
   }
 
   points
+}
+
+pub fn score_rows(sketch: Sketch) -> List<Triple> {
+  sketch.scores().map(row => [row[0], row[1], row[2]])
+}
+
+pub fn minus(a: Triple, b: Triple) -> Triple { [a[0] - b[0], a[1] - b[1], a[2] - b[2]] }
+
+pub fn triple_of(weights: Weights) -> Triple {
+  arrays.map(
+    [0, 1, 2],
+    at => weights.parts[at].to_int() else panic("the model's numbers are small"),
+  )
+}
+
+pub fn is_acceptable(sketch: Sketch, point: Triple) -> Bool {
+  point.all(part => part >= 0)
+    and point.sum() > 0
+    and agreed_rows(sketch).all(row => dot(row, point) >= 0)
+}
+
+// Returns the corners of the acceptable weights under which none of these rivals beats the option.
+pub fn keeping_up(sketch: Sketch, option: Int, rivals: [Size]) -> List<Triple> {
+  scores = score_rows(sketch)
+  crossings(agreed_rows(sketch) + rivals.map(rival => minus(scores[option], scores[rival])))
 }

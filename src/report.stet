@@ -3,6 +3,7 @@ import unicode
 import ./analysis { Findings, Outcome }
 import ./conflicts { Conflict }
 import ./scorecard { Preference, Scorecard }
+import ./standings { Standing }
 import ./weights { Weights }
 
 type Cells = List<Text>
@@ -68,6 +69,24 @@ fn ranking_section(card: Scorecard, current: Weights) -> Text {
   "Ranking at the current weights\n{indented_table(rows)}"
 }
 
+fn standings_section(card: Scorecard, standings: [Standing]) -> Text {
+  var winners: List<Cells> = [["", ""] + card.criteria], losers = List<Cells>()
+  for at, standing in standings {
+    name = card.options[at].name
+    match standing {
+      :wins(weights) => winners.push([name, "wins at"] + shares(weights))
+      :ties(weights) => winners.push([name, "at best ties, at"] + shares(weights))
+      :ruled_out(rivals) => {
+        some_of = if rivals.size > 1 { "at least one of " } else { "" }
+        losers.push([name, "always trails {some_of}{names(card, rivals)}"])
+      }
+    }
+  }
+
+  ruled_out = if losers.is_empty() { "  Nobody.\n" } else { indented_table(losers) }
+  "Who can win\n{indented_table(winners)}\nWho is ruled out\n{ruled_out}"
+}
+
 fn corners_section(card: Scorecard, corners: [Weights]) -> Text {
   var rows: List<Cells> = [card.criteria + ["first there"]]
   for corner in corners {
@@ -81,6 +100,7 @@ fn findings_sections(card: Scorecard, findings: Findings) -> List<Text> {
   [
     current_weights_section(card, findings.current),
     ranking_section(card, findings.current),
+    standings_section(card, findings.standings),
     corners_section(card, findings.corners),
   ]
 }

@@ -26,3 +26,18 @@ test "names the preferences that the current weights break" {
   text = report_on("Acme, 1, 2, 3\n[current]\na = 1\nb = 1\nc = 1", "a >= b\nc >= 2 a")
   expect text.contains("aren't acceptable, because they break:\n  line 3:  c >= 2 a\n\n")
 }
+
+test "tells a winner from an option that can only tie, and says who rules the others out" {
+  options = "Acme, 6, 0, 0\nBolt, 0, 3, 0\nCrux, 2, 2, 0\nDart, 1, 2, 0\nEcho, 4, -1, 0"
+  expect report_on(options, "c = 0").contains("""
+    Who can win
+                              a              b              c
+      Acme  wins at           100%           0%             0%
+      Bolt  wins at           0%             100%           0%
+      Crux  at best ties, at  1/3 (~33.33%)  2/3 (~66.67%)  0%
+
+    Who is ruled out
+      Dart  always trails at least one of Acme and Bolt
+      Echo  always trails Acme
+    """)
+}

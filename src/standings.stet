@@ -1,0 +1,123 @@
+// Decides whether an option can win.
+import ./scorecard { Scorecard, all_hold, rows_of }
+import ./search { all_positive, find_weights, none_negative }
+import ./weights { Row, Weights }
+
+pub type Standing =
+  | wins(Weights)  // These put it first alone, by as much as any acceptable weights do.
+  | ties(Weights)  // These give it a share of first place, which is the best that it can do.
+  | ruled_out(rivals: List<Size>)  // At least one of these is always ahead of it.
+
+spec fn keeps_up(card: Scorecard, option: Int, rivals: [Size], weights: Weights) -> Bool {
+  every rival in rivals { card.points(option, weights) >= card.points(rival, weights) }
+}
+
+spec fn can_keep_up(card: Scorecard, option: Int, rivals: [Size]) -> Bool {
+  any weights: Weights {
+    card.accepts(weights) and keeps_up(card, option, rivals, weights)
+  }
+}
+
+spec fn is_first_alone(card: Scorecard, option: Int, weights: Weights) -> Bool {
+  every rival in 0..card.options.size {
+    rival == option or card.points(option, weights) > card.points(rival, weights)
+  }
+}
+
+// Whether the standing tells the truth about the option.
+pub spec fn is_true_standing(card: Scorecard, option: Int, standing: Standing) -> Bool {
+  match standing {
+    :wins(found) => card.accepts(found) and is_first_alone(card, option, found)
+    :ties(found) => card.accepts(found)
+      and card.is_first(option, found)
+      and every weights: Weights {
+        if card.accepts(weights) { not is_first_alone(card, option, weights) }
+      }
+    :ruled_out(rivals) => not can_keep_up(card, option, rivals) and every weights: Weights {
+      if card.accepts(weights) { not card.is_first(option, weights) }
+    }
+  }
+}
+
+// Finds acceptable weights under which none of these rivals is ahead of the option.
+fn find_keeping_up(card: Scorecard, option: Size, rivals: [Size]) -> Weights? {
+  claim if result is some(found) {
+    card.accepts(found) and keeps_up(card, option, rivals, found)
+  }
+
+  claim if result is none { not can_keep_up(card, option, rivals) }
+
+  var rows = rows_of(card.preferences)
+  for at, rival in rivals {
+    invariant every weights: Weights {
+      none_negative(rows, weights)
+        == (all_hold(card.preferences, weights) and keeps_up(card, option, rivals[..at], weights))
+    }
+
+    rows.push(card.lead(option, rival))
+  }
+
+  find_weights(card.criteria.size, rows, [])
+}
+
+fn find_outright_win(card: Scorecard, option: Size) -> Weights? {
+  claim if result is some(found) { card.accepts(found) and is_first_alone(card, option, found) }
+  claim if result is none {
+    every weights: Weights {
+      if card.accepts(weights) { not is_first_alone(card, option, weights) }
+    }
+  }
+
+  var leads = List<Row>()
+  for rival in 0..card.options.size {
+    invariant every weights: Weights {
+      all_positive(leads, weights) == every done in 0..rival {
+        done == option or card.points(option, weights) > card.points(done, weights)
+      }
+    }
+
+    if rival != option { leads.push(card.lead(option, rival)) }
+  }
+
+  find_weights(card.criteria.size, rows_of(card.preferences), leads)
+}
+
+// Drops each rival that isn't needed to keep the option from first place.
+fn fewest_rivals(card: Scorecard, option: Size, rivals: [Size]) -> List<Size> {
+  proved require not can_keep_up(card, option, rivals)
+  claim not can_keep_up(card, option, result)
+
+  var needed = rivals.sorted()
+  for suspect in rivals {
+    invariant not can_keep_up(card, option, needed)
+
+    others = needed.filter(rival => rival != suspect)
+    if find_keeping_up(card, option, others) is none { needed = others }
+  }
+
+  needed
+}
+
+// Rivals are brought in one at a time, as each is found in first place. A few are usually enough to
+// rule an option out, however many there are.
+pub fn find_standing(card: Scorecard, option: Size) -> Standing {
+  claim is_true_standing(card, option, result)
+
+  var rivals = List<Size>()
+  loop {
+    invariant every rival in rivals { rival < card.options.size }
+
+    found = find_keeping_up(card, option, rivals)
+      else return :ruled_out(fewest_rivals(card, option, rivals))
+    leaders = card.leaders(found)
+    if leaders.has(option) {
+      return if find_outright_win(card, option) is some(widest) {
+        :wins(widest)
+      } else {
+        :ties(found)
+      }
+    }
+
+    rivals.push(leaders[0])
+  }
+}
