@@ -19,6 +19,10 @@ Who is ruled out
   Harbor    always trails at least one of Northstar and Keystone
   Meridian  always trails Northstar
 
+Who always beats whom
+  Northstar   always beats  Meridian
+  Brightpath  always beats  Harbor and Meridian
+
 The acceptable weights have 4 corners
   speed           cost  quality         first there
   4/15 (~26.67%)  20%   8/15 (~53.33%)  Brightpath

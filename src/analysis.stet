@@ -1,6 +1,7 @@
 // Answers every question about a scorecard, once its preferences are known to be compatible.
 import ./conflicts { Conflict, are_compatible, find_conflicts }
 import ./corners { average, find_corners }
+import ./matchups { Matchup, find_matchup, is_true_matchup }
 import ./scorecard { Scorecard }
 import ./standings { Standing, find_standing, is_true_standing }
 import ./weights { Weights }
@@ -9,7 +10,8 @@ pub data Findings {
   corners: List<Weights>,
   current: Weights,  // The team's own, or else the average of the corners.
   leaders: List<Size>,
-  standings: List<Standing>,  // One for each option.
+  standings: List<Standing>,      // One for each option.
+  matchups: List<List<Matchup>>,  // By option, and then by rival.
 }
 
 pub type Outcome = contradictory(List<Conflict>) | ranked(Findings)
@@ -25,6 +27,20 @@ fn all_standings(card: Scorecard) -> List<Standing> {
   card.all_options().map(option => find_standing(card, option))
 }
 
+spec fn are_true_matchups(card: Scorecard, matchups: [List<Matchup>]) -> Bool {
+  matchups.size == card.options.size and every option, row in matchups {
+    row.size == card.options.size
+      and every rival, matchup in row { is_true_matchup(card, option, rival, matchup) }
+  }
+}
+
+fn all_matchups(card: Scorecard) -> List<List<Matchup>> {
+  claim are_true_matchups(card, result)
+
+  options = card.all_options()
+  options.map(option => options.map(rival => find_matchup(card, option, rival)))
+}
+
 pub fn analyze(card: Scorecard) -> Outcome {
   // Nothing is ranked unless some weights are acceptable, and otherwise a conflict is named.
   claim (result is :ranked(_)) == any weights: Weights { card.accepts(weights) }
@@ -34,6 +50,7 @@ pub fn analyze(card: Scorecard) -> Outcome {
   }
 
   claim if result is :ranked(findings) { are_true_standings(card, findings.standings) }
+  claim if result is :ranked(findings) { are_true_matchups(card, findings.matchups) }
 
   conflicts = find_conflicts(card)
   if not conflicts.is_empty() { return :contradictory(conflicts) }
@@ -45,5 +62,6 @@ pub fn analyze(card: Scorecard) -> Outcome {
     current,
     leaders: card.leaders(current),
     standings: all_standings(card),
+    matchups: all_matchups(card),
   })
 }

@@ -2,6 +2,7 @@
 import unicode
 import ./analysis { Findings, Outcome }
 import ./conflicts { Conflict }
+import ./matchups { Matchup }
 import ./scorecard { Preference, Scorecard }
 import ./standings { Standing }
 import ./weights { Weights }
@@ -10,6 +11,10 @@ type Cells = List<Text>
 
 fn indented_table(rows: [Cells]) -> Text {
   unicode.format_table(rows, []).lines().map(line => "  {line}\n").join("")
+}
+
+fn table_or_nobody(rows: [Cells]) -> Text {
+  if rows.is_empty() { "  Nobody.\n" } else { indented_table(rows) }
 }
 
 fn shares(weights: Weights) -> Cells { weights.shares().map(share => share.as_share()) }
@@ -83,8 +88,29 @@ fn standings_section(card: Scorecard, standings: [Standing]) -> Text {
     }
   }
 
-  ruled_out = if losers.is_empty() { "  Nobody.\n" } else { indented_table(losers) }
-  "Who can win\n{indented_table(winners)}\nWho is ruled out\n{ruled_out}"
+  "Who can win\n{indented_table(winners)}\nWho is ruled out\n{table_or_nobody(losers)}"
+}
+
+table verb(matchup: Matchup) -> Str {
+  :always_ahead     => "always beats"
+  :ahead_or_level   => "beats or ties"
+  :always_level     => "always ties"
+  :sometimes_behind => "can lose to"
+}
+
+fn matchups_section(card: Scorecard, matchups: [List<Matchup>]) -> Text {
+  var rows = List<Cells>()
+  for option, against in matchups {
+    for kind in Matchup.all {
+      if kind is :sometimes_behind { continue }
+      rivals = card.all_options().filter(rival => rival != option and against[rival] == kind)
+      if not rivals.is_empty() {
+        rows.push([card.options[option].name, verb(kind), names(card, rivals)])
+      }
+    }
+  }
+
+  "Who always beats whom\n{table_or_nobody(rows)}"
 }
 
 fn corners_section(card: Scorecard, corners: [Weights]) -> Text {
@@ -101,6 +127,7 @@ fn findings_sections(card: Scorecard, findings: Findings) -> List<Text> {
     current_weights_section(card, findings.current),
     ranking_section(card, findings.current),
     standings_section(card, findings.standings),
+    matchups_section(card, findings.matchups),
     corners_section(card, findings.corners),
   ]
 }

@@ -41,3 +41,15 @@ test "tells a winner from an option that can only tie, and says who rules the ot
       Echo  always trails Acme
     """)
 }
+
+test "keeps a sure win apart from one that may be a tie" {
+  expect report_on("Acme, 2, 2, 2\nBolt, 2, 1, 1\nCrux, 1, 1, 1\nDart, 1, 1, 1").contains("""
+    Who always beats whom
+      Acme  always beats   Crux and Dart
+      Acme  beats or ties  Bolt
+      Bolt  beats or ties  Crux and Dart
+      Crux  always ties    Dart
+      Dart  always ties    Crux
+    """)
+  expect report_on("Acme, 1, 0, 0\nBolt, 0, 1, 0").contains("Who always beats whom\n  Nobody.\n")
+}

@@ -1,7 +1,7 @@
 // What a team has entered, and the terms that the claims about it use.
 import big { Integer }
 import ./fraction { Fraction, integer }
-import ./search { none_negative }
+import ./search { find_weights, none_negative }
 import ./weights { Row, Weights, add_multiple, weighed }
 
 // Higher is always better here: where lower is better, the scores have been negated.
@@ -49,6 +49,21 @@ pub fn Scorecard.lead(self, option: Size, rival: Size) -> Row {
   }
 
   add_multiple(@options[option].scores, integer(-1), @options[rival].scores)
+}
+
+// Finds acceptable weights that put the option as far ahead of its rival as it can get.
+pub fn Scorecard.find_ahead(self, option: Size, rival: Size) -> Weights? {
+  claim if result is some(found) {
+    @accepts(found) and @points(option, found) > @points(rival, found)
+  }
+
+  claim if result is none {
+    every weights: Weights {
+      if @accepts(weights) { @points(option, weights) <= @points(rival, weights) }
+    }
+  }
+
+  find_weights(@criteria.size, rows_of(@preferences), [@lead(option, rival)])
 }
 
 // Returns the options that come first under these weights.

@@ -1,0 +1,46 @@
+// Decides who always beats whom.
+import ./scorecard { Scorecard, rows_of }
+import ./search { find_weights }
+import ./weights { Weights }
+
+// How an option does against one rival, over all the acceptable weights.
+pub type Matchup =
+  | always_ahead
+  | ahead_or_level  // Each of those happens.
+  | always_level
+  | sometimes_behind
+
+spec fn can_be_ahead(card: Scorecard, option: Int, rival: Int) -> Bool {
+  any weights: Weights {
+    card.accepts(weights) and card.points(option, weights) > card.points(rival, weights)
+  }
+}
+
+spec fn is_always_ahead(card: Scorecard, option: Int, rival: Int) -> Bool {
+  every weights: Weights {
+    if card.accepts(weights) { card.points(option, weights) > card.points(rival, weights) }
+  }
+}
+
+pub spec fn is_true_matchup(card: Scorecard, option: Int, rival: Int, matchup: Matchup) -> Bool {
+  (matchup is :always_ahead) == is_always_ahead(card, option, rival)
+    and (matchup is :sometimes_behind) == can_be_ahead(card, rival, option)
+    and (if matchup is :always_level { not can_be_ahead(card, option, rival) })
+    and (if matchup is :ahead_or_level { can_be_ahead(card, option, rival) })
+}
+
+fn can_keep_up(card: Scorecard, option: Size, rival: Size) -> Bool {
+  claim result == not is_always_ahead(card, rival, option)
+
+  var rows = rows_of(card.preferences)
+  rows.push(card.lead(option, rival))
+  find_weights(card.criteria.size, rows, []) is not none
+}
+
+pub fn find_matchup(card: Scorecard, option: Size, rival: Size) -> Matchup {
+  claim is_true_matchup(card, option, rival, result)
+
+  if not can_keep_up(card, rival, option) { return :always_ahead }
+  if card.find_ahead(rival, option) is not none { return :sometimes_behind }
+  if card.find_ahead(option, rival) is not none { :ahead_or_level } else { :always_level }
+}
