@@ -32,3 +32,8 @@ pub fn Sketch.card(self) -> Scorecard {
 
   card_of(options, agreed)
 }
+
+pub type Part = Int where 0 <= it <= 4
+pub data Start { parts: [Part; 3] } where parts.any(part => part > 0)
+
+pub fn Start.triple(self) -> [Int; 3] { [@parts[0], @parts[1], @parts[2]] }

@@ -63,3 +63,23 @@ pub fn keeping_up(sketch: Sketch, option: Int, rivals: [Size]) -> List<Triple> {
   scores = score_rows(sketch)
   crossings(agreed_rows(sketch) + rivals.map(rival => minus(scores[option], scores[rival])))
 }
+
+// The weight that changes hands, which is half of all the rises and falls, as a fraction.
+pub fn distance(start: Triple, end: Triple) -> (Int, Int) {
+  changes = [0, 1, 2].sum(at => (end[at] * start.sum() - start[at] * end.sum()).abs())
+  (changes, 2 * start.sum() * end.sum())
+}
+
+// Returns the corners of the pieces of a region in which the distance from `start` is linear. The
+// nearest point is one of them.
+pub fn nearest_candidates(start: Triple, region: [Triple]) -> List<Triple> {
+  unchanged = List.filled_by(3, criterion => {
+    var line: Triple = [-start[criterion]; 3]
+    line[criterion] += start.sum()
+    line
+  })
+
+  crossings(region, unchanged)
+}
+
+pub fn is_at_most(a: (Int, Int), b: (Int, Int)) -> Bool { a.0 * b.1 <= b.0 * a.1 }

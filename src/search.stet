@@ -51,7 +51,7 @@ pub fn find_weights(size: Size, weak: [Row], strict: [Row]) -> Weights? {
   }
 }
 
-fn meets(weights: Weights, size: Size, weak: [Row], strict: [Row]) -> Bool {
+pub fn meets(weights: Weights, size: Size, weak: [Row], strict: [Row]) -> Bool {
   claim result
     == (weights.parts.size == size
       and none_negative(weak, weights)
