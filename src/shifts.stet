@@ -1,0 +1,105 @@
+// Finds the smallest shift of weights that dethrones a leader.
+import ./nearest { find_nearest, is_closer, is_no_farther }
+import ./scorecard { Scorecard, rows_of }
+import ./weights { Weights }
+
+// The rival catches up at `caught`. Totals are linear in the weights, so the rival is ahead at
+// every later point on the way from there to `ahead`.
+pub data Shift { rival: Size, caught: Weights, ahead: Weights }
+
+spec fn dethrones(card: Scorecard, leader: Int, shift: Shift) -> Bool {
+  shift.rival < card.options.size
+    and card.accepts(shift.caught)
+    and card.accepts(shift.ahead)
+    and card.points(shift.rival, shift.caught) >= card.points(leader, shift.caught)
+    and card.points(shift.rival, shift.ahead) > card.points(leader, shift.ahead)
+}
+
+spec fn overtakes(card: Scorecard, rival: Int, leader: Int, weights: Weights) -> Bool {
+  card.accepts(weights) and card.points(rival, weights) > card.points(leader, weights)
+}
+
+// Whether there's a shift, and it moves no more weight than getting to these weights does.
+spec fn is_within(current: Weights, shift: Shift?, weights: Weights) -> Bool {
+  shift is some(found) and is_no_farther(current, found.caught, weights)
+}
+
+// The shift is real, and the leader is first at all acceptable weights that are nearer. With no
+// shift, the leader is first at all acceptable weights.
+pub spec fn is_smallest_shift(
+  card: Scorecard,
+  current: Weights,
+  leader: Int,
+  shift: Shift?,
+) -> Bool {
+  (if shift is some(found) { dethrones(card, leader, found) }) and every weights: Weights {
+    if card.accepts(weights) and not card.is_first(leader, weights) {
+      is_within(current, shift, weights)
+    }
+  }
+}
+
+fn shift_toward(card: Scorecard, current: Weights, leader: Size, rival: Size) -> Shift? {
+  require current.parts.size == card.criteria.size and rival < card.options.size
+  claim if result is some(shift) { dethrones(card, leader, shift) }
+  claim every weights: Weights {
+    if overtakes(card, rival, leader, weights) { is_within(current, result, weights) }
+  }
+
+  ahead = try card.find_ahead(rival, leader)
+  var rows = rows_of(card.preferences)
+  rows.push(card.lead(rival, leader))
+  Shift { rival, caught: find_nearest(current, rows), ahead }
+}
+
+proof fn nearer_still(start: Weights, near: Weights, middle: Weights, far: Weights) {
+  claim if is_no_farther(start, near, middle) and is_no_farther(start, middle, far) {
+    is_no_farther(start, near, far)
+  }
+}
+
+// Returns the first shift if they're the same size.
+fn smaller(current: Weights, take first: Shift?, take second: Shift?) -> Shift? {
+  claim result == old first or result == old second
+  claim every weights: Weights {
+    if is_within(current, old first, weights) or is_within(current, old second, weights) {
+      is_within(current, result, weights)
+    }
+  }
+
+  some(a) = first else return second
+  some(b) = second else return first
+  prove every weights: Weights {
+    (if is_no_farther(current, a.caught, b.caught) and is_no_farther(current, b.caught, weights) {
+      is_no_farther(current, a.caught, weights)
+    })
+      and (if is_no_farther(current, b.caught, a.caught)
+          and is_no_farther(current, a.caught, weights) {
+            is_no_farther(current, b.caught, weights)
+          })
+  } by {
+    nearer_still(current, a.caught, b.caught, weights)
+    nearer_still(current, b.caught, a.caught, weights)
+  }
+
+  if is_closer(current, b.caught, a.caught) { second } else { first }
+}
+
+// Returns none if no acceptable weights put anyone ahead of the leader.
+pub fn find_smallest_shift(card: Scorecard, current: Weights, leader: Size) -> Shift? {
+  claim is_smallest_shift(card, current, leader, result)
+
+  var best: Shift? = none
+  for rival in 0..card.options.size {
+    invariant if best is some(shift) { dethrones(card, leader, shift) }
+    invariant every weights: Weights {
+      every done in 0..rival {
+        if overtakes(card, done, leader, weights) { is_within(current, best, weights) }
+      }
+    }
+
+    best = smaller(current, best, shift_toward(card, current, leader, rival))
+  }
+
+  best
+}
