@@ -1,3 +1,6 @@
+Would other weights change it? Yes.
+Northstar leads at the current weights.
+
 Current weights
   speed  cost  quality
   15%    25%   60%
@@ -8,6 +11,16 @@ Ranking at the current weights
   3.  Keystone    6.7
   3.  Harbor      6.7
   5.  Meridian    6.55
+
+Smallest shift that dethrones Northstar
+  Move 5% of the weight, and Brightpath draws level.
+  Any further step toward the last row puts it ahead of Northstar.
+
+         speed          cost  quality        Northstar  Brightpath
+  now    15%            25%   60%            7.55       7.3
+  shift  +5%            0%    -5%
+  level  20%            25%   55%            7.4        7.4
+  ahead  1/6 (~16.67%)  50%   1/3 (~33.33%)  6.5        22/3 (~7.33)
 
 Who can win
                        speed           cost            quality

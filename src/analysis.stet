@@ -3,13 +3,17 @@ import ./conflicts { Conflict, are_compatible, find_conflicts }
 import ./corners { average, find_corners }
 import ./matchups { Matchup, find_matchup, is_true_matchup }
 import ./scorecard { Scorecard }
+import ./shifts { Shift, find_smallest_shift, is_smallest_shift }
 import ./standings { Standing, find_standing, is_true_standing }
 import ./weights { Weights }
+
+// An option that's first at the current weights. It has no shift if nobody can overtake it.
+pub data Leader { option: Size, shift: Shift? }
 
 pub data Findings {
   corners: List<Weights>,
   current: Weights,  // The team's own, or else the average of the corners.
-  leaders: List<Size>,
+  leaders: List<Leader>,
   standings: List<Standing>,      // One for each option.
   matchups: List<List<Matchup>>,  // By option, and then by rival.
 }
@@ -41,6 +45,25 @@ fn all_matchups(card: Scorecard) -> List<List<Matchup>> {
   options.map(option => options.map(rival => find_matchup(card, option, rival)))
 }
 
+spec fn are_true_leaders(card: Scorecard, current: Weights, leaders: [Leader]) -> Bool {
+  every leader in leaders {
+    card.is_first(leader.option, current)
+      and is_smallest_shift(card, current, leader.option, leader.shift)
+  }
+    and every option in 0..card.options.size {
+      if card.is_first(option, current) {
+        any leader in leaders { leader.option == option }
+      }
+    }
+}
+
+fn all_leaders(card: Scorecard, current: Weights) -> List<Leader> {
+  claim are_true_leaders(card, current, result)
+
+  card.leaders(current)
+    .map(option => Leader { option, shift: find_smallest_shift(card, current, option) })
+}
+
 pub fn analyze(card: Scorecard) -> Outcome {
   // Nothing is ranked unless some weights are acceptable, and otherwise a conflict is named.
   claim (result is :ranked(_)) == any weights: Weights { card.accepts(weights) }
@@ -51,6 +74,11 @@ pub fn analyze(card: Scorecard) -> Outcome {
 
   claim if result is :ranked(findings) { are_true_standings(card, findings.standings) }
   claim if result is :ranked(findings) { are_true_matchups(card, findings.matchups) }
+  claim if result is :ranked(findings) {
+    are_true_leaders(card, findings.current, findings.leaders)
+  }
+
+  claim if result is :ranked(findings) and card.current is some(given) { findings.current == given }
 
   conflicts = find_conflicts(card)
   if not conflicts.is_empty() { return :contradictory(conflicts) }
@@ -60,7 +88,7 @@ pub fn analyze(card: Scorecard) -> Outcome {
   :ranked(Findings {
     corners,
     current,
-    leaders: card.leaders(current),
+    leaders: all_leaders(card, current),
     standings: all_standings(card),
     matchups: all_matchups(card),
   })

@@ -1,9 +1,11 @@
 // Puts the findings into words and tables.
 import unicode
-import ./analysis { Findings, Outcome }
+import ./analysis { Findings, Leader, Outcome }
 import ./conflicts { Conflict }
 import ./matchups { Matchup }
+import ./nearest { share_moved }
 import ./scorecard { Preference, Scorecard }
+import ./shifts { Shift }
 import ./standings { Standing }
 import ./weights { Weights }
 
@@ -41,6 +43,67 @@ fn conflicts_section(conflicts: [Conflict]) -> Text {
   }
 
   text
+}
+
+fn headline(card: Scorecard, leaders: [Leader]) -> Text {
+  answer = if leaders.any(leader => leader.shift is not none) { "Yes" } else { "No" }
+  lead = if leaders.size == 1 { "leads" } else { "share the lead" }
+  "Would other weights change it? {answer}.\n"
+    + "{names(card, leaders.map(leader => leader.option))} {lead} at the current weights.\n"
+}
+
+fn changes(start: Weights, end: Weights) -> Cells {
+  var cells = Cells()
+  before = start.shares()
+  for at, share in end.shares() {
+    change = share.sub(before[at])
+    cells.push(if change.sign() > 0 { "+{change.as_share()}" } else { change.as_share() })
+  }
+
+  cells
+}
+
+fn shift_section(card: Scorecard, current: Weights, leader: Size, shift: Shift) -> Text {
+  (name, rival) = (card.options[leader].name, card.options[shift.rival].name)
+  amount = share_moved(current, shift.caught)
+
+  // A rival is only ahead as soon as it catches up if the current weights aren't acceptable.
+  is_level = card.total(leader, shift.caught) == card.total(shift.rival, shift.caught)
+
+  var stages: List<(Text, Weights)> = [("now", current)]
+  if is_level and amount.sign() > 0 { stages.push(("level", shift.caught)) }
+  stages.push(("ahead", if is_level { shift.ahead } else { shift.caught }))
+
+  var rows: List<Cells> = [[""] + card.criteria + [name, rival]]
+  for at, (label, weights) in stages {
+    if at == 1 and amount.sign() > 0 { rows.push(["shift"] + changes(current, weights)) }
+    totals = [leader, shift.rival].map(option => card.total(option, weights).as_number())
+    rows.push([label] + shares(weights) + totals)
+  }
+
+  summary = if not is_level {
+    "Move {amount.as_share()} of the weight to meet the agreement, and {rival} is ahead."
+  } else if amount.sign() > 0 {
+    "Move {amount.as_share()} of the weight, and {rival} draws level.\n"
+      + "  Any further step toward the last row puts it ahead of {name}."
+  } else {
+    "{rival} is already level. Any step toward the last row puts it ahead."
+  }
+
+  "Smallest shift that dethrones {name}\n  {summary}\n\n{indented_table(rows)}"
+}
+
+fn leader_section(card: Scorecard, findings: Findings, leader: Leader) -> Text {
+  if leader.shift is some(shift) {
+    return shift_section(card, findings.current, leader.option, shift)
+  }
+
+  against = findings.matchups[leader.option]
+  level =
+    card.all_options().filter(rival => rival != leader.option and against[rival] != :always_ahead)
+  exception = if level.is_empty() { "" } else { ", though {names(card, level)} can tie" }
+  "No shift dethrones {card.options[leader.option].name}\n"
+    + "  No acceptable weights put anyone ahead of it{exception}.\n"
 }
 
 fn current_weights_section(card: Scorecard, current: Weights) -> Text {
@@ -123,13 +186,17 @@ fn corners_section(card: Scorecard, corners: [Weights]) -> Text {
 }
 
 fn findings_sections(card: Scorecard, findings: Findings) -> List<Text> {
-  [
+  var sections: List<Text> = [
+    headline(card, findings.leaders),
     current_weights_section(card, findings.current),
     ranking_section(card, findings.current),
-    standings_section(card, findings.standings),
-    matchups_section(card, findings.matchups),
-    corners_section(card, findings.corners),
   ]
+
+  for leader in findings.leaders { sections.push(leader_section(card, findings, leader)) }
+  sections.push(standings_section(card, findings.standings))
+  sections.push(matchups_section(card, findings.matchups))
+  sections.push(corners_section(card, findings.corners))
+  sections
 }
 
 pub fn write(card: Scorecard, outcome: Outcome) -> Text {

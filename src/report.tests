@@ -53,3 +53,41 @@ test "keeps a sure win apart from one that may be a tie" {
     """)
   expect report_on("Acme, 1, 0, 0\nBolt, 0, 1, 0").contains("Who always beats whom\n  Nobody.\n")
 }
+
+const two_specialists = "Acme, 1, 0, 0\nBolt, 0, 1, 0\n[current]\nc = 0\n"
+
+test "a leader that can only be tied is safe" {
+  text = report_on(two_specialists + "a = 3\nb = 1", "a >= b")
+  expect text.starts_with("Would other weights change it? No.\nAcme leads at the current weights.")
+  expect text.contains("""
+    No shift dethrones Acme
+      No acceptable weights put anyone ahead of it, though Bolt can tie.
+    """)
+  expect report_on(two_specialists + "a = 3\nb = 1", "a >= 51%").contains("ahead of it.\n")
+}
+
+test "each of two tied leaders gets its own answer" {
+  text = report_on(two_specialists + "a = 1\nb = 1", "a >= b")
+  expect text.starts_with("Would other weights change it? Yes.\nAcme and Bolt share the lead")
+  expect text.contains("No shift dethrones Acme\n")
+  expect text.contains("""
+    Smallest shift that dethrones Bolt
+      Acme is already level. Any step toward the last row puts it ahead.
+
+             a     b    c   Bolt  Acme
+      now    50%   50%  0%  0.5   0.5
+      ahead  100%  0%   0%  0     1
+    """)
+}
+
+test "a leader that needs unacceptable weights loses at the nearest acceptable ones" {
+  expect report_on(two_specialists + "a = 3\nb = 1", "b >= 60%").contains("""
+    Smallest shift that dethrones Acme
+      Move 35% of the weight to meet the agreement, and Bolt is ahead.
+
+             a     b     c   Acme  Bolt
+      now    75%   25%   0%  0.75  0.25
+      shift  -35%  +35%  0%
+      ahead  40%   60%   0%  0.4   0.6
+    """)
+}
