@@ -1,7 +1,8 @@
 // Answers every question about a scorecard, once its preferences are known to be compatible.
 import ./conflicts { Conflict, are_compatible, find_conflicts }
-import ./corners { average, find_corners }
+import ./corners { find_corners }
 import ./matchups { Matchup, find_matchup, is_true_matchup }
+import ./middle { find_middle }
 import ./scorecard { Scorecard }
 import ./shifts { Shift, find_smallest_shift, is_smallest_shift }
 import ./standings { Standing, find_standing, is_true_standing }
@@ -12,7 +13,7 @@ pub data Leader { option: Size, shift: Shift? }
 
 pub data Findings {
   corners: List<Weights>,
-  current: Weights,  // The team's own, or else the average of the corners.
+  current: Weights,  // The team's own, or else the middle of the acceptable ones.
   leaders: List<Leader>,
   standings: List<Standing>,      // One for each option.
   matchups: List<List<Matchup>>,  // By option, and then by rival.
@@ -84,7 +85,7 @@ pub fn analyze(card: Scorecard) -> Outcome {
   if not conflicts.is_empty() { return :contradictory(conflicts) }
 
   corners = find_corners(card)
-  current = card.current else average(corners)
+  current = card.current else find_middle(card, corners)
   :ranked(Findings {
     corners,
     current,

@@ -3,22 +3,14 @@
 // It starts with the corners that put all the weight on one criterion, and cuts the region with one
 // row at a time. A cut drops the corners on its wrong side, and adds one on each edge that it
 // crosses.
-import big { Integer }
 import bitset { BitSet }
-import ./fraction { Fraction, divide_exactly, gcd, integer }
+import ./fraction { integer }
 import ./scorecard { Scorecard, rows_of }
-import ./weights { Row, Weights, add_multiple, constant_row }
+import ./weights { Row, Weights, add_multiple, constant_row, in_lowest_terms }
 
 // `walls` has the limits that the corner lies exactly on. Wall i, for each criterion i, is where
 // that weight is zero, and the rows are numbered after those.
 data Corner { weights: Weights, walls: BitSet }
-
-fn in_lowest_terms(parts: [Integer]) -> Weights {
-  var common = integer(0)
-  for part in parts { common = gcd(common, part) }
-  Weights.from_parts(parts.map(part => divide_exactly(part, common)))
-    else panic("a blend of weights isn't weights")
-}
 
 fn lone_criterion(size: Size, criterion: Int) -> Corner {
   var walls = BitSet.new().complement(size)
@@ -83,15 +75,4 @@ pub fn find_corners(card: Scorecard) -> List<Weights> {
   var found = corners.map(corner => corner.weights)
   found.sort_with(comes_before)
   found
-}
-
-pub fn average(corners: [Weights]) -> Weights {
-  require corners.size > 0
-
-  var sums = List.filled(corners[0].parts.size, Fraction.whole(0))
-  for corner in corners {
-    for at, share in corner.shares() { sums[at] = sums[at].add(share) }
-  }
-
-  in_lowest_terms(fraction.in_proportion(sums))
 }

@@ -11,10 +11,9 @@ test "with nothing agreed, each corner is one criterion" {
   expect corners_of("") == [weights_of([1, 0, 0]), weights_of([0, 1, 0]), weights_of([0, 0, 1])]
 }
 
-test "an order of importance has the well-known corners and average" {
+test "an order of importance has the well-known corners" {
   corners = corners_of("a >= b >= c")
   expect corners == [weights_of([1, 0, 0]), weights_of([1, 1, 0]), weights_of([1, 1, 1])]
-  expect average(corners) == weights_of([11, 5, 2])
 }
 
 test "the region may be a line, a point or empty" {

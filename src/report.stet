@@ -108,7 +108,7 @@ fn leader_section(card: Scorecard, findings: Findings, leader: Leader) -> Text {
 
 fn current_weights_section(card: Scorecard, current: Weights) -> Text {
   var text = if card.current is none {
-    "Current weights (none were given, so these are the average of the corners)\n"
+    "Current weights (none were given, so these are in the middle of the acceptable ones)\n"
   } else {
     "Current weights\n"
   }

@@ -5,9 +5,9 @@ fn report_on(options: Str, agreed: Str = "") -> Text {
   write(card, analysis.analyze(card))
 }
 
-test "without current weights it uses the average of the corners, and says so" {
+test "without current weights it uses the middle of the acceptable ones, and says so" {
   expect report_on("Acme, 1, 2, 3", "a = 0").contains("""
-    Current weights (none were given, so these are the average of the corners)
+    Current weights (none were given, so these are in the middle of the acceptable ones)
       a   b    c
       0%  50%  50%
     """)

@@ -3,7 +3,7 @@
 // A row has one number for each criterion. It may be an option's scores, or a condition such as
 // "quality - 2 * speed", which a weighting meets if the row's total isn't negative.
 import big { Integer }
-import ./fraction { Fraction, integer }
+import ./fraction { Fraction, divide_exactly, gcd, integer }
 
 pub type Row = List<Integer>
 
@@ -40,6 +40,14 @@ pub fn Weights.from_parts(parts: [Integer]) -> Weights? {
 
   if whole.is_zero() { return none }
   Weights { parts, whole }
+}
+
+// For parts that are known to be weights, such as a blend of other weights.
+pub fn in_lowest_terms(parts: [Integer]) -> Weights {
+  var common = integer(0)
+  for part in parts { common = gcd(common, part) }
+  Weights.from_parts(parts.map(part => divide_exactly(part, common)))
+    else panic("a blend of weights isn't weights")
 }
 
 pub fn Weights.shares(self) -> List<Fraction> { @parts.map(part => Fraction(part, @whole)) }
