@@ -40,7 +40,8 @@ fn can_keep_up(card: Scorecard, option: Size, rival: Size) -> Bool {
 pub fn find_matchup(card: Scorecard, option: Size, rival: Size) -> Matchup {
   claim is_true_matchup(card, option, rival, result)
 
-  if not can_keep_up(card, rival, option) { return :always_ahead }
+  // This settles most pairs, so it's asked first.
   if card.find_ahead(rival, option) is not none { return :sometimes_behind }
+  if not can_keep_up(card, rival, option) { return :always_ahead }
   if card.find_ahead(option, rival) is not none { :ahead_or_level } else { :always_level }
 }
