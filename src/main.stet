@@ -9,10 +9,23 @@ import ./analysis
 import ./reader
 import ./report
 
-// Finds whether other weights would change a scorecard's winner.
+// Finds whether other weights would change a scorecard's winner. A scorecard looks like this:
+//
+// [scores]
+// agency, speed, cost (lower is better), quality
+// Acme,   9,     4,                      5
+// Bolt,   3,     5,                      8
+//
+// [agreed]
+// quality >= 2 * speed
+// 20% <= cost <= 50%
+//
+// [current]
+// speed = 15%
+// cost = 25%
+// quality = 60%
 data Arguments {
-  // has [scores], and perhaps [agreed] and [current] (default: standard input)
-  file: cli.FileOrDash?,
+  file: cli.FileOrDash?,  // the scorecard (default: standard input)
 }
 
 Arguments is cli.Cli { file as "FILE" }

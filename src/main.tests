@@ -68,3 +68,12 @@ test "a reader that goes away ends the tool with 141" with scenarios {
     expect process.wait_for_exit(1m) == 141
   })
 }
+
+test "the scorecard in the help is a good one" with scenarios {
+  with_tool(() => {
+    help = run_command("--help").stdout
+    (_, some(rest)) = help.cut_text("like this:") else panic("the help has no example")
+    input = rest.cut_text("  FILE").0
+    expect run_command("", input: input).stdout.contains("Smallest shift that dethrones Bolt")
+  })
+}
