@@ -14,3 +14,15 @@
 4. When we're told that one option always beats another, no acceptable weighting says otherwise, and no such pair is left out.
 5. No smaller shift than the reported one dethrones the leader, and a leader that's called safe can't be overtaken.
 6. The corners are exact, and they're all there, once each.
+
+## Other rules that a user would notice
+- Names are compared without regard to case or spacing. Two options or two criteria can't share a name, and a criterion's name needs a letter.
+- A heading that has "low" and "better" in it, but doesn't end with exactly `(lower is better)`, is refused. Scores under that remark are subtracted, so totals can be negative.
+- A percentage is always hundredths, so a score of `85%` is 0.85.
+- `<` and `>` are refused, since a region without its edges has no corners.
+- `cost <= 40` is refused as a missing `%`. That goes for any number that stands alone, has no `%`, and is above both 1 and every multiplier on its line.
+- Every criterion needs a weight in [current]. If any has a `%`, they have to add up to exactly 100%.
+- Separate contradictions are all named in one run, and no line is named twice. So where two share a line, mending one may uncover the other.
+- Options that tie at the current weights are all leaders, and each gets its own shift, which may be zero.
+- If several rivals need equally small shifts, the first in the file is shown.
+- The rival in a shift is ahead of the leader at the "ahead" row, but a third option may be first there.
