@@ -77,7 +77,7 @@ A shift's size is the share of all the weight that changes hands. A winner's wei
 - At the reported shift a rival has caught up, there are acceptable weights that put it ahead, and no smaller acceptable shift puts anyone ahead. A leader that's called safe is first under every acceptable weighting.
 
 **Only tested:**
-- Reading the scorecard, and turning the answers into words and numbers.
+- Reading the scorecard, sorting the ranking table, and turning the answers into words and numbers.
 - That the solver finishes, and that its evidence always passes.
 - That the corners are right and complete. They're compared with a brute-force model for three criteria, and with the solver for five. None of the rules above relies on them, apart from their use in choosing the current weights when none are given.
 - That a winner's lead is its widest, and that no named preference or rival could be left out.

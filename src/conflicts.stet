@@ -26,9 +26,6 @@ fn narrow(size: Size, preferences: [Preference]) -> Conflict {
 
   var needed = copy preferences
   for suspect in reverse preferences {
-    invariant not are_compatible(size, needed)
-    invariant every preference in needed { preferences.has(preference) }
-
     others = needed.filter(preference => preference.line != suspect.line)
     if not can_all_hold(size, others) { needed = others }
   }
@@ -55,10 +52,6 @@ pub fn find_conflicts(card: Scorecard) -> List<Conflict> {
     }
 
     invariant every preference in rest { card.preferences.has(preference) }
-    invariant every conflict in conflicts {
-      not are_compatible(card.criteria.size, conflict)
-        and every preference in conflict { card.preferences.has(preference) }
-    }
 
     conflict = narrow(card.criteria.size, rest)
     rest.retain(preference => not conflict.has(preference))

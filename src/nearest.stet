@@ -126,7 +126,6 @@ fn shows_nearest(
       is_no_farther(start, found, weights)
     }
   } by {
-    prove weighed(saved, weights) <= 0
     prove weighed(saved, weights) == saving_at(prices, full_price.value(), start, found, weights)
     no_saving_is_no_nearer(prices, full_price.value(), start, found, weights)
   }

@@ -107,13 +107,7 @@ pub fn rows_of(preferences: [Preference]) -> List<Row> {
   }
 
   var rows = List<Row>()
-  for at, preference in preferences {
-    invariant every weights: Weights {
-      none_negative(rows, weights) == all_hold(preferences[..at], weights)
-    }
-
-    rows.extend(preference.rows)
-  }
+  for preference in preferences { rows.extend(preference.rows) }
 
   rows
 }

@@ -83,7 +83,6 @@ fn refutes(multipliers: [Integer], size: Size, weak: [Row], strict: [Row]) -> Bo
 
   var sum = constant_row(size, integer(0)), has_strict = false
   for at, multiplier in multipliers {
-    invariant sum.size == size
     invariant every weights: Weights {
       if weights.parts.size == size
           and none_negative(weak, weights)

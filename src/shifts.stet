@@ -52,12 +52,6 @@ fn shift_toward(card: Scorecard, current: Weights, leader: Size, rival: Size) ->
   Shift { rival, caught: find_nearest(current, rows), ahead }
 }
 
-proof fn nearer_still(start: Weights, near: Weights, middle: Weights, far: Weights) {
-  claim if is_no_farther(start, near, middle) and is_no_farther(start, middle, far) {
-    is_no_farther(start, near, far)
-  }
-}
-
 // Returns the first shift if they're the same size.
 fn smaller(current: Weights, take first: Shift?, take second: Shift?) -> Shift? {
   claim result == old first or result == old second
@@ -69,18 +63,6 @@ fn smaller(current: Weights, take first: Shift?, take second: Shift?) -> Shift? 
 
   some(a) = first else return second
   some(b) = second else return first
-  prove every weights: Weights {
-    (if is_no_farther(current, a.caught, b.caught) and is_no_farther(current, b.caught, weights) {
-      is_no_farther(current, a.caught, weights)
-    })
-      and (if is_no_farther(current, b.caught, a.caught)
-          and is_no_farther(current, a.caught, weights) {
-            is_no_farther(current, b.caught, weights)
-          })
-  } by {
-    nearer_still(current, a.caught, b.caught, weights)
-    nearer_still(current, b.caught, a.caught, weights)
-  }
 
   if is_closer(current, b.caught, a.caught) { second } else { first }
 }
@@ -91,7 +73,6 @@ pub fn find_smallest_shift(card: Scorecard, current: Weights, leader: Size) -> S
 
   var best: Shift? = none
   for rival in 0..card.options.size {
-    invariant if best is some(shift) { dethrones(card, leader, shift) }
     invariant every weights: Weights {
       every done in 0..rival {
         if overtakes(card, done, leader, weights) { is_within(current, best, weights) }

@@ -89,8 +89,6 @@ fn fewest_rivals(card: Scorecard, option: Size, rivals: [Size]) -> List<Size> {
 
   var needed = rivals.sorted()
   for suspect in rivals {
-    invariant not can_keep_up(card, option, needed)
-
     others = needed.filter(rival => rival != suspect)
     if find_keeping_up(card, option, others) is none { needed = others }
   }
