@@ -2,7 +2,6 @@
 //
 // The weightings form a triangle, and each question is about a polygon inside it whose sides lie on
 // known lines. So it's enough to try every point where two of those lines cross.
-import arrays
 import ./helpers { Sketch }
 import ./weights { Weights }
 
@@ -46,10 +45,8 @@ pub fn score_rows(sketch: Sketch) -> List<Triple> {
 pub fn minus(a: Triple, b: Triple) -> Triple { [a[0] - b[0], a[1] - b[1], a[2] - b[2]] }
 
 pub fn triple_of(weights: Weights) -> Triple {
-  arrays.map(
-    [0, 1, 2],
-    at => weights.parts[at].to_int() else panic("the model's numbers are small"),
-  )
+  parts = weights.parts.map(part => part.to_int() else panic("the model's numbers are small"))
+  [parts[0], parts[1], parts[2]]
 }
 
 pub fn is_acceptable(sketch: Sketch, point: Triple) -> Bool {
