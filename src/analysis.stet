@@ -1,5 +1,5 @@
 // Answers every question about a scorecard, once its preferences are known to be compatible.
-import ./conflicts { Conflict, are_compatible, find_conflicts }
+import ./conflicts { Conflict, are_true_conflicts, find_conflicts }
 import ./corners { find_corners }
 import ./matchups { Matchup, find_matchup, is_true_matchup }
 import ./middle { find_middle }
@@ -48,7 +48,8 @@ fn all_matchups(card: Scorecard) -> List<List<Matchup>> {
 
 spec fn are_true_leaders(card: Scorecard, current: Weights, leaders: [Leader]) -> Bool {
   every leader in leaders {
-    card.is_first(leader.option, current)
+    leader.option < card.options.size
+      and card.is_first(leader.option, current)
       and is_smallest_shift(card, current, leader.option, leader.shift)
   }
     and every option in 0..card.options.size {
@@ -69,8 +70,7 @@ pub fn analyze(card: Scorecard) -> Outcome {
   // Nothing is ranked unless some weights are acceptable, and otherwise a conflict is named.
   claim (result is :ranked(_)) == any weights: Weights { card.accepts(weights) }
   claim if result is :contradictory(conflicts) {
-    conflicts.size > 0
-      and every conflict in conflicts { not are_compatible(card.criteria.size, conflict) }
+    conflicts.size > 0 and are_true_conflicts(card, conflicts)
   }
 
   claim if result is :ranked(findings) { are_true_standings(card, findings.standings) }
@@ -80,6 +80,7 @@ pub fn analyze(card: Scorecard) -> Outcome {
   }
 
   claim if result is :ranked(findings) and card.current is some(given) { findings.current == given }
+  claim if result is :ranked(findings) and card.current is none { card.accepts(findings.current) }
 
   conflicts = find_conflicts(card)
   if not conflicts.is_empty() { return :contradictory(conflicts) }

@@ -1,6 +1,6 @@
 // Finds the preferences that contradict each other.
 import ./scorecard { Preference, Scorecard, all_hold, rows_of }
-import ./search { find_weights }
+import ./search { find_weights, none_negative }
 import ./weights { Weights }
 
 pub type Conflict = List<Preference>
@@ -12,6 +12,38 @@ pub spec fn are_compatible(size: Int, preferences: [Preference]) -> Bool {
   }
 }
 
+spec fn can_hold_without(size: Int, preferences: [Preference], line: Int) -> Bool {
+  any weights: Weights {
+    weights.parts.size == size and every preference in preferences {
+      preference.line == line or none_negative(preference.rows, weights)
+    }
+  }
+}
+
+// The conflict can't hold, but it could without any one of its lines.
+spec fn is_minimal_conflict(size: Int, conflict: [Preference]) -> Bool {
+  not are_compatible(size, conflict)
+    and every preference in conflict { can_hold_without(size, conflict, preference.line) }
+}
+
+spec fn is_named(conflicts: [Conflict], preference: Preference) -> Bool {
+  any conflict in conflicts { conflict.has(preference) }
+}
+
+// Each conflict is made of the scorecard's own lines and needs them all, no line is in two
+// conflicts, and the lines that are in none can all hold.
+pub spec fn are_true_conflicts(card: Scorecard, conflicts: [Conflict]) -> Bool {
+  every at, conflict in conflicts {
+    is_minimal_conflict(card.criteria.size, conflict) and every preference in conflict {
+      card.preferences.has(preference) and not is_named(conflicts[..at], preference)
+    }
+  }
+    and are_compatible(
+      card.criteria.size,
+      card.preferences.filter(preference => not is_named(conflicts, preference)),
+    )
+}
+
 fn can_all_hold(size: Size, preferences: [Preference]) -> Bool {
   claim result == are_compatible(size, preferences)
 
@@ -21,11 +53,17 @@ fn can_all_hold(size: Size, preferences: [Preference]) -> Bool {
 // Drops each preference that the contradiction doesn't need.
 fn narrow(size: Size, preferences: [Preference]) -> Conflict {
   proved require not are_compatible(size, preferences)
-  claim not are_compatible(size, result)
+  claim is_minimal_conflict(size, result)
   claim every preference in result { preferences.has(preference) }
 
   var needed = copy preferences
-  for suspect in reverse preferences {
+  for at, suspect in reverse preferences {
+    invariant not are_compatible(size, needed)
+    invariant every preference in needed { preferences.has(preference) }
+    invariant every tried in preferences[at..] {
+      if needed.has(tried) { can_hold_without(size, needed, tried.line) }
+    }
+
     others = needed.filter(preference => preference.line != suspect.line)
     if not can_all_hold(size, others) { needed = others }
   }
@@ -33,15 +71,11 @@ fn narrow(size: Size, preferences: [Preference]) -> Conflict {
   needed
 }
 
-// Returns groups of preferences that can't all hold. No two groups share a preference, and the
-// preferences that are in no group can all hold.
+// Returns groups of preferences that can't all hold.
 pub fn find_conflicts(card: Scorecard) -> List<Conflict> {
   require card.criteria.size > 0
   claim result.is_empty() == are_compatible(card.criteria.size, card.preferences)
-  claim every conflict in result {
-    not are_compatible(card.criteria.size, conflict)
-      and every preference in conflict { card.preferences.has(preference) }
-  }
+  claim are_true_conflicts(card, result)
 
   var conflicts = List<Conflict>(), rest = card.preferences
   while not can_all_hold(card.criteria.size, rest) {
@@ -51,7 +85,19 @@ pub fn find_conflicts(card: Scorecard) -> List<Conflict> {
       not are_compatible(card.criteria.size, card.preferences)
     }
 
-    invariant every preference in rest { card.preferences.has(preference) }
+    invariant every preference in rest {
+      card.preferences.has(preference) and not is_named(conflicts, preference)
+    }
+
+    invariant every preference in card.preferences {
+      rest.has(preference) or is_named(conflicts, preference)
+    }
+
+    invariant every at, conflict in conflicts {
+      is_minimal_conflict(card.criteria.size, conflict) and every preference in conflict {
+        card.preferences.has(preference) and not is_named(conflicts[..at], preference)
+      }
+    }
 
     conflict = narrow(card.criteria.size, rest)
     rest.retain(preference => not conflict.has(preference))
