@@ -4,7 +4,7 @@ import ./corners { find_corners }
 import ./matchups { Matchup, find_matchup, is_true_matchup }
 import ./middle { find_middle }
 import ./scorecard { Scorecard }
-import ./shifts { Shift, find_smallest_shift, is_smallest_shift }
+import ./shifts { Shift, find_smallest_shift, is_smallest_shift, shows_first_rival }
 import ./standings { Standing, find_standing, is_true_standing }
 import ./weights { Weights }
 
@@ -51,6 +51,7 @@ spec fn are_true_leaders(card: Scorecard, current: Weights, leaders: [Leader]) -
     leader.option < card.options.size
       and card.is_first(leader.option, current)
       and is_smallest_shift(card, current, leader.option, leader.shift)
+      and shows_first_rival(card, current, leader.option, leader.shift)
   }
     and every option in 0..card.options.size {
       if card.is_first(option, current) {

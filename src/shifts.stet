@@ -15,6 +15,10 @@ spec fn dethrones(card: Scorecard, leader: Int, shift: Shift) -> Bool {
     and card.points(shift.rival, shift.ahead) > card.points(leader, shift.ahead)
 }
 
+spec fn catches_up(card: Scorecard, rival: Int, leader: Int, weights: Weights) -> Bool {
+  card.accepts(weights) and card.points(rival, weights) >= card.points(leader, weights)
+}
+
 spec fn overtakes(card: Scorecard, rival: Int, leader: Int, weights: Weights) -> Bool {
   card.accepts(weights) and card.points(rival, weights) > card.points(leader, weights)
 }
@@ -39,12 +43,53 @@ pub spec fn is_smallest_shift(
   }
 }
 
+// Whether the rival can't overtake the leader at all, or can't catch up by a smaller shift.
+spec fn is_covered(
+  card: Scorecard,
+  current: Weights,
+  leader: Int,
+  rival: Int,
+  shift: Shift?,
+) -> Bool {
+  (every weights: Weights { not overtakes(card, rival, leader, weights) })
+    or every weights: Weights {
+      if catches_up(card, rival, leader, weights) { is_within(current, shift, weights) }
+    }
+}
+
+// Whether the rival can't overtake the leader at all, or needs a larger shift than this one to
+// catch up.
+spec fn needs_more(
+  card: Scorecard,
+  current: Weights,
+  leader: Int,
+  rival: Int,
+  shift: Shift,
+) -> Bool {
+  (every weights: Weights { not overtakes(card, rival, leader, weights) })
+    or every weights: Weights {
+      if catches_up(card, rival, leader, weights) {
+        not is_no_farther(current, weights, shift.caught)
+      }
+    }
+}
+
+// No rival that's earlier in the file does it with an equally small shift.
+pub spec fn shows_first_rival(
+  card: Scorecard,
+  current: Weights,
+  leader: Int,
+  shift: Shift?,
+) -> Bool {
+  if shift is some(found) {
+    every earlier in 0..found.rival { needs_more(card, current, leader, earlier, found) }
+  }
+}
+
 fn shift_toward(card: Scorecard, current: Weights, leader: Size, rival: Size) -> Shift? {
   require current.parts.size == card.criteria.size and rival < card.options.size
-  claim if result is some(shift) { dethrones(card, leader, shift) }
-  claim every weights: Weights {
-    if overtakes(card, rival, leader, weights) { is_within(current, result, weights) }
-  }
+  claim if result is some(shift) { shift.rival == rival and dethrones(card, leader, shift) }
+  claim is_covered(card, current, leader, rival, result)
 
   ahead = try card.find_ahead(rival, leader)
   var rows = rows_of(card.preferences)
@@ -55,6 +100,12 @@ fn shift_toward(card: Scorecard, current: Weights, leader: Size, rival: Size) ->
 // Returns the first shift if they're the same size.
 fn smaller(current: Weights, take first: Shift?, take second: Shift?) -> Shift? {
   claim result == old first or result == old second
+  claim result == old first or every weights: Weights {
+    if is_within(current, old first, weights) {
+      result is some(found) and not is_no_farther(current, weights, found.caught)
+    }
+  }
+
   claim every weights: Weights {
     if is_within(current, old first, weights) or is_within(current, old second, weights) {
       is_within(current, result, weights)
@@ -70,14 +121,13 @@ fn smaller(current: Weights, take first: Shift?, take second: Shift?) -> Shift? 
 // Returns none if no acceptable weights put anyone ahead of the leader.
 pub fn find_smallest_shift(card: Scorecard, current: Weights, leader: Size) -> Shift? {
   claim is_smallest_shift(card, current, leader, result)
+  claim shows_first_rival(card, current, leader, result)
 
   var best: Shift? = none
   for rival in 0..card.options.size {
-    invariant every weights: Weights {
-      every done in 0..rival {
-        if overtakes(card, done, leader, weights) { is_within(current, best, weights) }
-      }
-    }
+    invariant if best is some(found) { dethrones(card, leader, found) }
+    invariant every done in 0..rival { is_covered(card, current, leader, done, best) }
+    invariant shows_first_rival(card, current, leader, best)
 
     best = smaller(current, best, shift_toward(card, current, leader, rival))
   }

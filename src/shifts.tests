@@ -16,6 +16,21 @@ test "a rival that can only draw level doesn't dethrone the leader" {
   expect shift_from([1, 0, 0], "Acme, 1, 0, 0\nBolt, 0, 1, 0", "a >= b") is none
 }
 
+test "of the rivals that need equally small shifts, the first in the file is shown" {
+  // Far needs more than the two that follow it, and Level can only tie.
+  top = "Acme, 1, 0, 0\nFar, -9, 1, 0\nLevel, 1, 0, 0\n"
+  equals = each(
+    "Bolt, 0, 1, 0\nCrux, 0, 0, 1",
+    "Crux, 0, 0, 1\nBolt, 0, 1, 0",
+    "Bolt, 0, 1, 0\nDart, -4, 5, 0",
+    "Dart, -4, 5, 0\nBolt, 0, 1, 0",
+  )
+
+  shift = shift_from([1, 0, 0], top + equals, "") else panic("Acme can be overtaken")
+  expect shift.rival == 3
+  expect nearest.share_moved(weights_of([1, 0, 0]), shift.caught).as_share() == "50%"
+}
+
 test "the smallest shift agrees with the model" (sketch: Sketch, start: Start) {
   agreed = model.agreed_rows(sketch)
   corners = model.crossings(agreed)
