@@ -3,15 +3,27 @@ import big { Integer }
 
 // A fraction in its lowest terms, so that `==` compares values.
 pub type Fraction { pub readonly numerator: Integer, pub readonly denominator: Integer }
+  claim @denominator.value() > 0
 
 pub Fraction is Equal
 
+// The fraction's value is exactly `above` divided by `below`.
+pub spec fn Fraction.is_ratio(self, above: Int, below: Int) -> Bool {
+  below > 0 and @numerator.value() * below == above * @denominator.value()
+}
+
 pub fn integer(n: Int) -> Integer { Integer.from_int(n) }
 
-pub fn gcd(a: Integer, b: Integer) -> Integer { a.magnitude.gcd(b.magnitude).to_integer() }
+pub fn gcd(a: Integer, b: Integer) -> Integer {
+  claim result.value() >= 0
+
+  a.magnitude.gcd(b.magnitude).to_integer()
+}
 
 // Divides by a number that's known to leave no remainder.
 pub fn divide_exactly(dividend: Integer, divisor: Integer) -> Integer {
+  claim divisor.value() != 0 and result.value() * divisor.value() == dividend.value()
+
   division = dividend.div_rem_truncated(divisor) else panic("divided by zero")
   if not division.remainder.is_zero() { panic("an exact division left a remainder") }
   take division.quotient
@@ -19,6 +31,7 @@ pub fn divide_exactly(dividend: Integer, divisor: Integer) -> Integer {
 
 pub fn Fraction.new(numerator: Integer, denominator: Integer) -> Fraction {
   require denominator.sign() > 0
+  claim result.is_ratio(numerator.value(), denominator.value())
 
   common = gcd(numerator, denominator)
   Fraction {
@@ -30,15 +43,31 @@ pub fn Fraction.new(numerator: Integer, denominator: Integer) -> Fraction {
 pub fn Fraction.whole(n: Int) -> Fraction { Fraction(integer(n), integer(1)) }
 
 pub fn Fraction.add(self, other: Fraction) -> Fraction {
+  claim result.is_ratio(
+    @numerator.value() * other.denominator.value() + other.numerator.value() * @denominator.value(),
+    @denominator.value() * other.denominator.value(),
+  )
+
   Fraction(
     @numerator.mul(other.denominator).add(other.numerator.mul(@denominator)),
     @denominator.mul(other.denominator),
   )
 }
 
-pub fn Fraction.neg(self) -> Fraction { Fraction(@numerator.neg(), @denominator) }
+pub fn Fraction.neg(self) -> Fraction {
+  claim result.is_ratio(-@numerator.value(), @denominator.value())
 
-pub fn Fraction.sub(self, other: Fraction) -> Fraction { @add(other.neg()) }
+  Fraction(@numerator.neg(), @denominator)
+}
+
+pub fn Fraction.sub(self, other: Fraction) -> Fraction {
+  claim result.is_ratio(
+    @numerator.value() * other.denominator.value() - other.numerator.value() * @denominator.value(),
+    @denominator.value() * other.denominator.value(),
+  )
+
+  @add(other.neg())
+}
 
 pub fn Fraction.sign(self) -> Int { @numerator.sign() }
 

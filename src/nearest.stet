@@ -38,6 +38,15 @@ fn count_moved(start: Weights, end: Weights) -> Integer {
 }
 
 pub fn share_moved(start: Weights, end: Weights) -> Fraction {
+  claim result.is_ratio(moved(start, end), start.whole.value() * end.whole.value())
+
+  // What some criteria gain the others lose, so it's half of all the changes, up or down.
+  claim result.is_ratio(
+    range_list(0, start.parts.size).sum(i => max(rise(start, end, i), -rise(start, end, i))),
+    2 * start.whole.value() * end.whole.value(),
+  )
+
+  proof rises_match_falls(start, end, start.parts.size)
   Fraction(count_moved(start, end), start.whole.mul(end.whole))
 }
 

@@ -98,6 +98,8 @@ pub fn Scorecard.leaders(self, weights: Weights) -> List<Size> {
 
 // An option's weighted total, in the units that its scores were entered in.
 pub fn Scorecard.total(self, option: Size, weights: Weights) -> Fraction {
+  claim result.is_ratio(@points(option, weights), weights.whole.value() * @scale.value())
+
   Fraction(weights.weigh(@options[option].scores), weights.whole.mul(@scale))
 }
 

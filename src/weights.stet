@@ -50,7 +50,12 @@ pub fn in_lowest_terms(parts: [Integer]) -> Weights {
     else panic("a blend of weights isn't weights")
 }
 
-pub fn Weights.shares(self) -> List<Fraction> { @parts.map(part => Fraction(part, @whole)) }
+pub fn Weights.shares(self) -> List<Fraction> {
+  claim result.size == @parts.size
+  claim every at, share in result { share.is_ratio(entry(@parts, at), @whole.value()) }
+
+  @parts.map(part => Fraction(part, @whole))
+}
 
 pub fn Weights.weigh(self, row: [Integer]) -> Integer {
   require row.size == @parts.size

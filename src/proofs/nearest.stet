@@ -1,4 +1,4 @@
-// The algebra behind `shows_nearest`.
+// The algebra behind `shows_nearest` and `share_moved`.
 part of nearest
 
 // The change from `start` to `end`, with each criterion at its price, multiplied by both wholes.
@@ -73,4 +73,14 @@ proof fn cancel_price(
   require change <= full_price * far
   require full_price * near * far_whole <= near_whole * change
   claim near * far_whole <= far * near_whole
+}
+
+proof fn rises_match_falls(start: Weights, end: Weights, count: Int) {
+  require count >= 0
+  claim 2 * range_list(0, count).sum(i => max(rise(start, end, i), 0))
+      - range_list(0, count).sum(i => max(rise(start, end, i), -rise(start, end, i)))
+    == start.whole.value() * range_list(0, count).sum(i => entry(end.parts, i))
+      - end.whole.value() * range_list(0, count).sum(i => entry(start.parts, i))
+
+  if count > 0 { rises_match_falls(start, end, count - 1) }
 }
