@@ -4,6 +4,7 @@ import ./analysis { Findings, Leader, Outcome }
 import ./conflicts { Conflict }
 import ./matchups { Matchup }
 import ./nearest { share_moved }
+import ./ranking { rank }
 import ./scorecard { Preference, Scorecard }
 import ./shifts { Shift }
 import ./standings { Standing }
@@ -114,7 +115,7 @@ fn current_weights_section(card: Scorecard, current: Weights) -> Text {
   }
 
   text.add(indented_table([card.criteria, shares(current)]))
-  broken = card.preferences.filter(each => each.rows.any(row => current.weigh(row).negative))
+  broken = card.broken_by(current)
   if not broken.is_empty() {
     text.add("\nThe current weights aren't acceptable, because they break:\n{quoted(broken)}")
   }
@@ -122,16 +123,11 @@ fn current_weights_section(card: Scorecard, current: Weights) -> Text {
   text
 }
 
-// Options with the same total share a place.
 fn ranking_section(card: Scorecard, current: Weights) -> Text {
-  totals = card.options.map(option => current.weigh(option.scores))
-  var order = card.all_options()
-  order.sort_with((a, b) => totals[a].compare(totals[b]) > 0)
-
-  var rows = List<Cells>(), place = 1
-  for at, option in order {
-    if at > 0 and totals[option] != totals[order[at - 1]] { place = at + 1 }
-    rows.push(["{place}.", card.options[option].name, card.total(option, current).as_number()])
+  var rows = List<Cells>()
+  for each in rank(card, current) {
+    total = card.total(each.option, current).as_number()
+    rows.push(["{each.place}.", card.options[each.option].name, total])
   }
 
   "Ranking at the current weights\n{indented_table(rows)}"

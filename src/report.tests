@@ -27,6 +27,12 @@ test "names the preferences that the current weights break" {
   expect text.contains("aren't acceptable, because they break:\n  line 3:  c >= 2 a\n\n")
 }
 
+test "a chain is broken if either half is, and a limit that's just met isn't" {
+  agreed = "10% <= a <= 30%\na <= 1/3\n40% <= b <= 50%"
+  text = report_on("Acme, 1, 2, 3\n[current]\na = 1\nb = 1\nc = 1", agreed)
+  expect text.contains("break:\n  line 2:  10% <= a <= 30%\n  line 4:  40% <= b <= 50%\n\n")
+}
+
 test "tells a winner from an option that can only tie, and says who rules the others out" {
   options = "Acme, 6, 0, 0\nBolt, 0, 3, 0\nCrux, 2, 2, 0\nDart, 1, 2, 0\nEcho, 4, -1, 0"
   expect report_on(options, "c = 0").contains("""

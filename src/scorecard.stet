@@ -1,7 +1,7 @@
 // What a team has entered, and the terms that the claims about it use.
 import big { Integer }
 import ./fraction { Fraction, integer }
-import ./search { find_weights, none_negative }
+import ./search { find_weights, meets, none_negative }
 import ./weights { Row, Weights, add_multiple, weighed }
 
 // Higher is always better here: where lower is better, the scores have been negated.
@@ -94,6 +94,15 @@ pub fn Scorecard.leaders(self, weights: Weights) -> List<Size> {
   }
 
   leaders
+}
+
+// Returns the preferences that these weights don't meet.
+pub fn Scorecard.broken_by(self, weights: Weights) -> List<Preference> {
+  require weights.parts.size == @criteria.size
+  claim result == @preferences.filter(preference => not none_negative(preference.rows, weights))
+  claim result.is_empty() == @accepts(weights)
+
+  @preferences.filter(preference => not meets(weights, @criteria.size, preference.rows, []))
 }
 
 // An option's weighted total, in the units that its scores were entered in.
