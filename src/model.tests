@@ -10,6 +10,12 @@ pub type Triple = [Int; 3]
 
 pub fn dot(a: Triple, b: Triple) -> Int { a[0] * b[0] + a[1] * b[1] + a[2] * b[2] }
 
+// Returns the smallest numbers that have the same proportions and signs.
+pub fn reduced(a: Triple) -> Triple {
+  divisor = max(a[0].abs().gcd(a[1].abs()).gcd(a[2].abs()), 1)
+  [a[0] / divisor, a[1] / divisor, a[2] / divisor]
+}
+
 pub fn agreed_rows(sketch: Sketch) -> List<Triple> {
   sketch.agreed.map(row => [row[0], row[1], row[2]])
 }

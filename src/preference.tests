@@ -1,4 +1,7 @@
-import ./helpers { row_of }
+import ./helpers { row_of, weights_of }
+import ./model
+import ./search
+import ./typed { Typed }
 
 const usual: List<Text> = ["speed", "cost", "quality"]
 
@@ -36,6 +39,25 @@ test "a name may have spaces, hyphens, digits and accents" {
   criteria: List<Text> = ["time", "Time to hire", "90-day retention", "Qualité"]
   expect parse("time  to hire-time >= 2 90-day retention + QUALITÉ", criteria)
     == [row_of([-1, 1, -2, -1])]
+}
+
+test "a typed preference means what its words do" (line: Typed) {
+  rows = parse(line.written(), typed.criteria) catch e {
+    expect line.lacks_percent_sign() and e.message.contains("did you mean")
+    return
+  }
+
+  expect not line.lacks_percent_sign()
+  for a in 0..=12 {
+    for b in 0..=12 - a {
+      point = [a, b, 12 - a - b]
+      expect search.meets(weights_of(point), 3, rows, []) == line.holds(point)
+    }
+  }
+
+  // A limit that's slightly off could slip between those weightings.
+  found = rows.map(row => row.map(number => number.to_int() else panic("the numbers are small")))
+  expect found.map(row => model.reduced([row[0], row[1], row[2]])) == line.rows()
 }
 
 test "says what's wrong, and where" {

@@ -1,0 +1,137 @@
+// Preferences as a person might type them, and what their words mean. This shares no code with the
+// program.
+import ./model { Triple }
+
+// One name begins with another, and one begins with a number and has a hyphen.
+pub const criteria: List<Text> = ["time", "Time to hire", "90-day retention"]
+
+// Every generated number is a whole count of these parts of one.
+pub const unit = 120
+
+type Criterion = Int where 0 <= it <= 2
+type Count = Int where 0 <= it <= 3
+type Divisor = Int where 1 <= it <= 6
+type Tenths = Int where 0 <= it <= 15
+type Fortieths = Int where 0 <= it <= 44
+
+pub type Number = whole(Count) | decimal(Tenths) | ratio(Count, Divisor) | percent(Fortieths)
+
+pub fn Number.written(self) -> Text {
+  match self {
+    :whole(count) => "{count}"
+    :decimal(tenths) => "{tenths / 10}.{tenths % 10}"
+    :ratio(above, below) => "{above}/{below}"
+    :percent(steps) => if steps % 2 == 0 { "{steps * 5 / 2}%" } else { "{steps * 5 / 2}.5%" }
+  }
+}
+
+pub fn Number.units(self) -> Int {
+  match self {
+    :whole(count) => count * unit
+    :decimal(tenths) => tenths * unit / 10
+    :ratio(above, below) => above * unit / below
+    :percent(steps) => steps * unit / 40
+  }
+}
+
+type Form = star | cross | side_by_side | number_last
+type Term = weight(Criterion) | multiple(Number, Criterion, Form) | lone(Number)
+
+fn Term.written(self, gap: Str) -> Text {
+  match self {
+    :weight(at) => criteria[at]
+    :multiple(number, at, :star) => "{number.written()}{gap}*{gap}{criteria[at]}"
+    :multiple(number, at, :cross) => "{number.written()}{gap}×{gap}{criteria[at]}"
+    :multiple(number, at, :side_by_side) => "{number.written()} {criteria[at]}"
+    :multiple(number, at, :number_last) => "{criteria[at]}{gap}*{gap}{number.written()}"
+    :lone(number) => number.written()
+  }
+}
+
+fn Term.value(self, point: Triple) -> Int {
+  match self {
+    :weight(at) => unit * point[at]
+    :multiple(number, at, _) => number.units() * point[at]
+    :lone(number) => number.units() * point.sum()
+  }
+}
+
+data Signed { is_subtracted: Bool, term: Term }
+data Side { first: Signed, rest: List<Signed> } where rest.size <= 2
+
+fn Side.terms(self) -> List<Signed> { [@first] + @rest }
+
+fn Side.written(self, gap: Str) -> Text {
+  var text = ""
+  for at, each in @terms() {
+    sign = if each.is_subtracted { "-" } else if at > 0 { "+" } else { "" }
+    text.add("{gap}{sign}{gap}{each.term.written(gap)}")
+  }
+
+  text
+}
+
+fn Side.value(self, point: Triple) -> Int {
+  @terms()
+    .sum(each => if each.is_subtracted { -each.term.value(point) } else { each.term.value(point) })
+}
+
+table Relation  | symbol: Str | may_be_above: Bool | may_be_below: Bool {
+  at_least      | ">="        | true               | false
+  at_least_sign | "≥"         | true               | false
+  at_most       | "<="        | false              | true
+  at_most_sign  | "≤"         | false              | true
+  equal         | "="         | false              | false
+  double_equal  | "=="        | false              | false
+}
+
+data Link { relation: Relation, side: Side }
+type Look = spaced | tight | shouted
+
+// A comparison, or a chain of up to three.
+pub data Typed { start: Side, link: Link, more: List<Link>, look: Look } where more.size <= 2
+
+fn Typed.links(self) -> List<Link> { [@link] + @more }
+
+pub fn Typed.written(self) -> Text {
+  gap = if @look is :tight { "" } else { " " }
+  var text = @start.written(gap)
+  for link in @links() {
+    text.add("{gap}{link.relation.symbol}{link.side.written(gap)}")
+  }
+
+  if @look is :shouted { text.upper_ascii() } else { text }
+}
+
+// How far each side is from breaking its comparisons with the next one.
+fn Typed.margins(self, point: Triple) -> List<Int> {
+  var margins = List<Int>(), left = @start.value(point)
+  for link in @links() {
+    right = link.side.value(point)
+    if not link.relation.may_be_below { margins.push(left - right) }
+    if not link.relation.may_be_above { margins.push(right - left) }
+    left = right
+  }
+
+  margins
+}
+
+pub fn Typed.holds(self, point: Triple) -> Bool { @margins(point).all(margin => margin >= 0) }
+
+// The margins are linear in the weights, so three weightings give their rows.
+pub fn Typed.rows(self) -> List<Triple> {
+  (a, b, c) = (@margins([1, 0, 0]), @margins([0, 1, 0]), @margins([0, 0, 1]))
+  List.filled_by(a.size, at => model.reduced([a[at], b[at], c[at]]))
+}
+
+// A number stands alone, has no %, and is above both 1 and every multiplier on the line.
+pub fn Typed.lacks_percent_sign(self) -> Bool {
+  terms = (@start.terms() + @links().flat_map(link => link.side.terms())).map(each => each.term)
+  multipliers =
+    terms.map(term => if term is :multiple(number, _, _) { number.units() } else { unit })
+  terms.any(term => {
+    term is :lone(number)
+      and number is not :percent(_)
+      and multipliers.all(multiplier => number.units() > multiplier)
+  })
+}
