@@ -118,6 +118,19 @@ fn Typed.margins(self, point: Triple) -> List<Int> {
 
 pub fn Typed.holds(self, point: Triple) -> Bool { @margins(point).all(margin => margin >= 0) }
 
+// Changes each comparison that these weights break to one that they meet.
+pub fn Typed.met_by(self, point: Triple) -> Typed {
+  var links = @links(), left = @start.value(point)
+  for edit link in links {
+    right = link.side.value(point)
+    if left > right and not link.relation.may_be_above { link.relation = :at_least }
+    if left < right and not link.relation.may_be_below { link.relation = :at_most }
+    left = right
+  }
+
+  Typed { ..self, link: links[0], more: links[1..] }
+}
+
 // The margins are linear in the weights, so three weightings give their rows.
 pub fn Typed.rows(self) -> List<Triple> {
   (a, b, c) = (@margins([1, 0, 0]), @margins([0, 1, 0]), @margins([0, 0, 1]))

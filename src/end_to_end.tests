@@ -1,0 +1,147 @@
+// Types a generated scorecard, and checks the printed report against what the typed words mean.
+import ./analysis
+import ./helpers { Start }
+import ./model { Triple, dot, minus }
+import ./printed { Cells, under }
+import ./reader
+import ./report
+import ./typed { Number, Typed }
+
+const names: List<Text> = ["Acme", "Bolt", "Crux", "Dart", "Echo"]
+
+data Score { is_negative: Bool, size: Number }
+
+data Draft {
+  first: [Score; 3],
+  others: List<[Score; 3]>,
+  is_lower_better: [Bool; 3],
+  lines: List<Typed>,
+  // Unrelated lines seldom agree, so they may be bent to allow these weights.
+  common_ground: Start?,
+  current: Start?,
+} where others.size <= 4 and lines.size <= 4
+
+fn Draft.agreed(self) -> List<Typed> {
+  @lines
+    .filter(line => not line.lacks_percent_sign())
+    .map(line => if @common_ground is some(start) { line.met_by(start.triple()) } else { line })
+}
+
+// The first preference is on line 2.
+fn Draft.written(self) -> Text {
+  var file = "[agreed]\n"
+  for line in @agreed() { file.add("{line.written()}\n") }
+
+  file.add("[scores]\nagency")
+  for at, name in typed.criteria {
+    file.add(if @is_lower_better[at] { ", {name} (lower is better)" } else { ", {name}" })
+  }
+
+  for at, scores in [@first] + @others {
+    file.add("\n{names[at]}")
+    for score in scores {
+      file.add(", {if score.is_negative { "-" } else { "" }}{score.size.written()}")
+    }
+  }
+
+  if @current is some(start) {
+    file.add("\n[current]")
+    for at in reverse 0..3 { file.add("\n{typed.criteria[at]} = {start.parts[at]}") }
+  }
+
+  file
+}
+
+fn Draft.report(self) -> Text {
+  card = reader.read(@written())
+  report.write(card, analysis.analyze(card))
+}
+
+// Higher is better in these.
+fn Draft.scores(self) -> List<Triple> {
+  ([@first] + @others).map(scores => {
+    var row: Triple = [0; 3]
+    for at, score in scores {
+      row[at] = score.size.units() * if score.is_negative != @is_lower_better[at] { -1 } else { 1 }
+    }
+
+    row
+  })
+}
+
+fn Draft.options(self) -> Cells { names[..@others.size + 1] }
+
+fn Draft.scores_of(self, name: Str) -> Triple {
+  @scores()[names.find_where(each => each == name) else panic("{name} isn't an option")]
+}
+
+fn Draft.lead(self, name: Str, rival: Str) -> Triple { minus(@scores_of(name), @scores_of(rival)) }
+
+fn Draft.count_ahead(self, name: Str, point: Triple) -> Int {
+  @options().count(rival => dot(@lead(rival, name), point) > 0)
+}
+
+fn Draft.first_at(self, point: Triple) -> Cells {
+  @options().filter(name => @count_ahead(name, point) == 0)
+}
+
+fn Draft.accepts(self, point: Triple) -> Bool { @agreed().all(line => line.holds(point)) }
+
+fn corners_of(lines: [Typed], more_rows: [Triple] = []) -> List<Triple> {
+  model.crossings(lines.flat_map(line => line.rows()) + more_rows)
+}
+
+// Returns the preferences that these rows name, and checks that they're quoted as they were typed.
+fn Draft.quoted(self, rows: [Cells]) -> List<Typed> {
+  rows.map(row => {
+    number = row[0].trim_prefix("line ").trim_suffix(":").to_int() else panic("{row} names no line")
+    line = @agreed()[number - 2]
+    expect row[1..] == [line.written().words().list().join(" ")]
+    line
+  })
+}
+
+fn Draft.check_conflicts(self, text: Str) {
+  parts = text.split_text("\n\n").list()
+  expect parts[0] == "The preferences are contradictory, so nothing was ranked."
+
+  groups = parts[1..].map(part => @quoted(under(part, "No weights")))
+  expect groups.size > 0 and groups.all(group => corners_of(group).is_empty())
+}
+
+fn Draft.check_standings(self, text: Str) {
+  var listed = Cells()
+  winners = under(text, "Who can win")
+  expect winners[0] == typed.criteria
+  for row in winners[1..] {
+    point = printed.weights(row[2..])
+    expect @accepts(point) and @first_at(point).has(row[0])
+    expect row[1] == if @first_at(point).size == 1 { "wins at" } else { "at best ties, at" }
+    listed.push(row[0])
+  }
+
+  for row in under(text, "Who is ruled out") {
+    rivals = printed.names(row[1].trim_prefix("always trails ").trim_prefix("at least one of "))
+    expect row[1].contains("at least one of") == (rivals.size > 1)
+    expect corners_of(@agreed(), rivals.map(rival => @lead(row[0], rival))).is_empty()
+    listed.push(row[0])
+  }
+
+  expect listed.sorted() == @options()
+}
+
+fn Draft.check_corners(self, text: Str, corners: [Triple]) {
+  rows = under(text, "The acceptable weights have {corners.size} corner")
+  expect rows[0] == typed.criteria + ["first there"]
+
+  points = rows[1..].map(row => printed.weights(row[..3]))
+  expect points.size == corners.size and corners.all(corner => points.has(corner))
+  for at, row in rows[1..] { expect printed.names(row[3]) == @first_at(points[at]) }
+}
+
+test "the printed winners, corners and contradictions fit the typed scorecard" (draft: Draft) {
+  (text, corners) = (draft.report(), corners_of(draft.agreed()))
+  if corners.is_empty() { return draft.check_conflicts(text) }
+  draft.check_standings(text)
+  draft.check_corners(text, corners)
+}

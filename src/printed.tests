@@ -1,0 +1,63 @@
+// Reads a report's tables and numbers back, with none of the program's code.
+import ./model { Triple }
+
+pub type Cells = List<Text>
+
+// Returns the indented lines under the first heading that starts this way, split into their cells.
+pub fn under(report: Str, heading: Str) -> List<Cells> {
+  lines = report.lines()
+  top = lines.find_where(line => line.starts_with(heading)) else return []
+  var rows = List<Cells>()
+  for line in lines[top + 1..] {
+    if line.is_empty() or line == "  Nobody." { continue }
+    if not line.starts_with("  ") { break }
+    rows.push(
+      line.split_text("  ").filter(cell => not cell.is_blank()).map(cell => copy cell.trim())
+    )
+  }
+
+  rows
+}
+
+// Takes "a, b and c" apart.
+pub fn names(list: Str) -> Cells {
+  list.replace(" and ", ", ").split_text(", ").map(name => copy name)
+}
+
+// It's in its lowest terms, so `==` compares values.
+pub data Ratio { above: Int, below: Int }
+
+pub fn Ratio.new(above: Int, below: Int) -> Ratio {
+  divisor = above.abs().gcd(below)
+  Ratio { above: above / divisor, below: below / divisor }
+}
+
+fn whole_number(text: Str) -> Int { text.to_int() else panic("{text} isn't a whole number") }
+
+// Reads "7.25", "+12.5%" or "1/3 (~33.33%)", and checks that the rounded part is close.
+pub fn number(cell: Str) -> Ratio {
+  if cell.cut_text(" (~") is (exact, some(rest)) {
+    (above, some(below)) = exact.cut('/') else panic("{cell} has no fraction")
+    (value, rounded) =
+      (Ratio(whole_number(above), whole_number(below)), number(rest.trim_suffix(")")))
+    error = i128(value.above) * rounded.below - i128(rounded.above) * value.below
+    half_steps = if cell.has('%') { 20_000 } else { 200 }
+    expect max(error, -error) * half_steps <= i128(value.below) * rounded.below
+    return value
+  }
+
+  (units, after_point) = cell.trim_suffix("%").cut('.')
+  places = after_point else ""
+  Ratio(whole_number("{units}{places}"), 10.pow(places.size + if cell.has('%') { 2 } else { 0 }))
+}
+
+fn common_multiple(a: Int, b: Int) -> Int { a / a.gcd(b) * b }
+
+// Reads three weights, and checks that none is negative and that they add up to exactly one.
+pub fn weights(cells: [Text]) -> Triple {
+  [a, b, c] = cells.map(cell => number(cell)) else panic("{cells} aren't three weights")
+  whole = common_multiple(common_multiple(a.below, b.below), c.below)
+  point = [whole / a.below * a.above, whole / b.below * b.above, whole / c.below * c.above]
+  expect point.all(part => part >= 0) and point.sum() == whole
+  point
+}
