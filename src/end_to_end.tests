@@ -2,7 +2,7 @@
 import ./analysis
 import ./helpers { Start }
 import ./model { Triple, dot, minus }
-import ./printed { Cells, under }
+import ./printed { Cells, Ratio, under }
 import ./reader
 import ./report
 import ./typed { Number, Typed }
@@ -75,6 +75,10 @@ fn Draft.scores_of(self, name: Str) -> Triple {
   @scores()[names.find_where(each => each == name) else panic("{name} isn't an option")]
 }
 
+fn Draft.total(self, name: Str, point: Triple) -> Ratio {
+  Ratio(dot(@scores_of(name), point), point.sum() * typed.unit)
+}
+
 fn Draft.lead(self, name: Str, rival: Str) -> Triple { minus(@scores_of(name), @scores_of(rival)) }
 
 fn Draft.count_ahead(self, name: Str, point: Triple) -> Int {
@@ -144,4 +148,115 @@ test "the printed winners, corners and contradictions fit the typed scorecard" (
   if corners.is_empty() { return draft.check_conflicts(text) }
   draft.check_standings(text)
   draft.check_corners(text, corners)
+}
+
+// Returns the current weights that were printed.
+fn Draft.check_current_weights(self, text: Str) -> Triple {
+  rows = under(text, "Current weights")
+  expect rows.size == 2 and rows[0] == typed.criteria
+
+  now = printed.weights(rows[1])
+  expect if @current is some(given) { now == model.reduced(given.triple()) } else { @accepts(now) }
+  expect @quoted(under(text, "The current weights aren't acceptable"))
+    == @agreed().filter(line => not line.holds(now))
+  now
+}
+
+fn Draft.check_ranking(self, text: Str, now: Triple) {
+  rows = under(text, "Ranking")
+  expect rows.map(row => row[1]) == @options().sorted_by(name => @count_ahead(name, now))
+  for row in rows {
+    expect row[0] == "{@count_ahead(row[1], now) + 1}."
+    expect printed.number(row[2]) == @total(row[1], now)
+  }
+}
+
+fn Draft.check_shift(self, text: Str, leader: Str, now: Triple) {
+  rows = under(text, "Smallest shift that dethrones {leader}")
+  header = rows.first_where(row => row.size == 5) else panic("the shift has no table")
+  rival = header[4]
+  expect header[..4] == typed.criteria + [leader]
+
+  var stages = Map<Text, Triple>()
+  for row in rows.filter(row => row.size == 6) {
+    point = printed.weights(row[1..4])
+    expect row[4..].map(cell => printed.number(cell))
+      == [@total(leader, point), @total(rival, point)]
+    stages[row[0]] = point
+  }
+
+  ahead = stages.get("ahead") else panic("the rival is never ahead")
+  expect stages.get("now") == now and @accepts(ahead) and dot(@lead(rival, leader), ahead) > 0
+
+  summary = rows[0][0]
+  if summary.starts_with("{rival} is already level.") {
+    expect stages.size == 2 and @accepts(now) and dot(@lead(rival, leader), now) == 0
+    return
+  }
+
+  (amount, some(outcome)) =
+    summary.trim_prefix("Move ").cut_text(" of the weight") else panic("{summary} has no amount")
+  if stages.get("level") is some(level) {
+    expect outcome == ", and {rival} draws level."
+    expect @accepts(level) and dot(@lead(rival, leader), level) == 0
+  } else {
+    expect outcome == " to meet the agreement, and {rival} is ahead." and not @accepts(now)
+  }
+
+  (changes, moved) = printed.changes(now, stages.get("level") else ahead)
+  shift = rows.first_where(row => row[0] == "shift") else panic("the changes aren't shown")
+  expect shift[1..].map(cell => printed.number(cell)) == changes and printed.number(amount) == moved
+}
+
+fn Draft.check_leaders(self, text: Str, now: Triple, corners: [Triple]) {
+  var answer = "No"
+  for leader in @first_at(now) {
+    is_safe = corners.all(corner => @count_ahead(leader, corner) == 0)
+    expect text.contains("No shift dethrones {leader}") == is_safe
+    expect text.contains("Smallest shift that dethrones {leader}") == not is_safe
+    if is_safe {
+      rest = under(text, "No shift dethrones {leader}")[0][0].cut_text(", though ").1
+      can_tie = rest.map(words => printed.names(words.trim_suffix(" can tie."))) else []
+      expect can_tie == @options().filter(
+        rival => rival != leader and corners.any(corner => @count_ahead(rival, corner) == 0)
+      )
+    } else {
+      @check_shift(text, leader, now)
+      answer = "Yes"
+    }
+  }
+
+  top = text.lines()
+  expect top[0] == "Would other weights change it? {answer}."
+  expect printed.names(top[1].cut_text(" lead").0.trim_suffix(" share the")) == @first_at(now)
+}
+
+fn Draft.check_matchups(self, text: Str, corners: [Triple]) {
+  rows = under(text, "Who always beats whom")
+  for name in @options() {
+    for rival in @options() {
+      leads = corners.map(corner => dot(@lead(name, rival), corner))
+      expected: Cells = if name == rival or leads.any(lead => lead < 0) {
+        []
+      } else if leads.all(lead => lead > 0) {
+        ["always beats"]
+      } else if leads.all(lead => lead == 0) {
+        ["always ties"]
+      } else {
+        ["beats or ties"]
+      }
+
+      said = rows.filter(row => row[0] == name and printed.names(row[2]).has(rival))
+      expect said.map(row => row[1]) == expected
+    }
+  }
+}
+
+test "the printed ranking, shifts and matchups fit the typed scorecard" (draft: Draft) {
+  (text, corners) = (draft.report(), corners_of(draft.agreed()))
+  if corners.is_empty() { return }
+  now = draft.check_current_weights(text)
+  draft.check_ranking(text, now)
+  draft.check_leaders(text, now, corners)
+  draft.check_matchups(text, corners)
 }

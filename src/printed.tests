@@ -61,3 +61,10 @@ pub fn weights(cells: [Text]) -> Triple {
   expect point.all(part => part >= 0) and point.sum() == whole
   point
 }
+
+// Returns each weight's change, and the share of all the weight that changes hands.
+pub fn changes(start: Triple, end: Triple) -> (List<Ratio>, Ratio) {
+  whole = common_multiple(start.sum(), end.sum())
+  rises = List.filled_by(3, at => whole / end.sum() * end[at] - whole / start.sum() * start[at])
+  (rises.map(rise => Ratio(rise, whole)), Ratio(rises.sum(rise => rise.abs()), 2 * whole))
+}
