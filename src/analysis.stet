@@ -74,6 +74,10 @@ pub fn analyze(card: Scorecard) -> Outcome {
     conflicts.size > 0 and are_true_conflicts(card, conflicts)
   }
 
+  claim if result is :ranked(findings) {
+    every corner in findings.corners { card.accepts(corner) }
+  }
+
   claim if result is :ranked(findings) { are_true_standings(card, findings.standings) }
   claim if result is :ranked(findings) { are_true_matchups(card, findings.matchups) }
   claim if result is :ranked(findings) {

@@ -42,12 +42,21 @@ pub fn Weights.from_parts(parts: [Integer]) -> Weights? {
   Weights { parts, whole }
 }
 
+pub spec fn is_divided(parts: [Integer], divisor: Int, weights: Weights) -> Bool {
+  divisor > 0 and every i in 0..parts.size { divisor * entry(weights.parts, i) == entry(parts, i) }
+}
+
 // For parts that are known to be weights, such as a blend of other weights.
 pub fn in_lowest_terms(parts: [Integer]) -> Weights {
+  claim result.parts.size == parts.size
+  claim any divisor: Integer { is_divided(parts, divisor.value(), result) }
+
   var common = integer(0)
   for part in parts { common = gcd(common, part) }
-  Weights.from_parts(parts.map(part => divide_exactly(part, common)))
+  weights = Weights.from_parts(parts.map(part => divide_exactly(part, common)))
     else panic("a blend of weights isn't weights")
+  prove is_divided(parts, common.value(), weights)
+  weights
 }
 
 pub fn Weights.shares(self) -> List<Fraction> {
@@ -73,7 +82,7 @@ pub fn Weights.weigh(self, row: [Integer]) -> Integer {
 
 // Returns a row that has the same number for every criterion.
 pub fn constant_row(size: Size, number: Integer) -> Row {
-  claim result.size == size
+  claim result.size == size and every i in 0..size { entry(result, i) == number.value() }
   claim every weights: Weights {
     if weights.parts.size == size {
       weighed(result, weights) == number.value() * weights.whole.value()
@@ -101,6 +110,10 @@ pub fn constant_row(size: Size, number: Integer) -> Row {
 pub fn add_multiple(base: [Integer], factor: Integer, row: [Integer]) -> Row {
   require base.size == row.size
   claim result.size == base.size
+  claim every i in 0..base.size {
+    entry(result, i) == entry(base, i) + factor.value() * entry(row, i)
+  }
+
   claim every weights: Weights {
     weighed(result, weights) == weighed(base, weights) + factor.value() * weighed(row, weights)
   }
