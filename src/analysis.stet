@@ -1,6 +1,6 @@
 // Answers every question about a scorecard, once its preferences are known to be compatible.
 import ./conflicts { Conflict, are_true_conflicts, find_conflicts }
-import ./corners { find_corners }
+import ./corners { are_all_different, find_corners }
 import ./matchups { Matchup, find_matchup, is_true_matchup }
 import ./middle { find_middle }
 import ./scorecard { Scorecard }
@@ -76,6 +76,7 @@ pub fn analyze(card: Scorecard) -> Outcome {
 
   claim if result is :ranked(findings) {
     every corner in findings.corners { card.accepts(corner) }
+      and are_all_different(findings.corners)
   }
 
   claim if result is :ranked(findings) { are_true_standings(card, findings.standings) }

@@ -20,19 +20,6 @@ import ./weights {
 // `walls` has the limits that the corner lies exactly on, as region.stet numbers them.
 data Corner { weights: Weights, walls: BitSet }
 
-spec fn Corner.height(self, region: Region, wall: Int) -> Int {
-  region.height(wall, vector_of(@weights))
-}
-
-// The corner is on the right side of the first `count` walls, and knows which of them it's on.
-spec fn Corner.fits(self, region: Region, count: Int) -> Bool {
-  @weights.parts.size == region.size
-    and region.holds(count, vector_of(@weights))
-    and every wall: Int {
-      @walls.has(wall) == (0 <= wall < count and @height(region, wall) == 0)
-    }
-}
-
 fn lone_criterion(region: Region, criterion: Int) -> Corner {
   proved require 0 <= criterion < region.size
   claim result.fits(region, region.size)
@@ -46,9 +33,98 @@ fn lone_criterion(region: Region, criterion: Int) -> Corner {
   Corner { weights, walls }
 }
 
+// Where a corner comes from, after a cut. The numbers are positions in the list before it.
+type Source = kept(Size) | crossed(inside: Size, outside: Size)
+
 // Two corners are the ends of an edge if no third one lies on all the walls that they share.
-fn is_edge(corners: [Corner], shared: BitSet) -> Bool {
-  corners.count(corner => corner.walls.has_all(shared)) == 2
+fn is_edge(corners: [Corner], near: Size, far: Size) -> Bool {
+  claim result == are_neighbors(corners, near, far)
+
+  var shared = copy corners[near].walls
+  shared.retain_all(corners[far].walls)
+  for at, corner in corners {
+    invariant every done in 0..at {
+      done == near or done == far or not corners[done].is_on_shared(corners[near], corners[far])
+    }
+
+    if corner.walls.has_all(shared) and at != near and at != far { return false }
+  }
+
+  true
+}
+
+// Returns the edges from one corner to any of those that are outside.
+fn edges_from(region: Region, corners: [Corner], near: Size, outside: [Size]) -> List<Source> {
+  proved require has_no_repeats(outside)
+  claim has_no_repeats(result)
+  claim every source in result {
+    source is :crossed(start, far)
+      and start == near
+      and outside.has(far)
+      and are_neighbors(corners, near, far)
+  }
+
+  var edges = List<Source>()
+  walls = corners[near].walls
+  for at, far in outside {
+    invariant has_no_repeats(edges)
+    invariant every source in edges {
+      source is :crossed(start, end)
+        and start == near
+        and outside[..at].has(end)
+        and are_neighbors(corners, near, end)
+    }
+
+    // An edge lies on at least this many walls, which rules out most pairs cheaply.
+    if walls.count_shared(corners[far].walls) < region.size - 2 { continue }
+    if is_edge(corners, near, far) { edges.push(:crossed(near, far)) }
+  }
+
+  edges
+}
+
+// Returns 1 if the corner is inside the wall, 0 if it's on it, and -1 if it's outside.
+fn Corner.side(self, region: Region, wall: Size) -> Int {
+  proved require region.size <= wall < region.wall_count() and @weights.parts.size == region.size
+  claim (result > 0) == (@height(region, wall) > 0) and (result < 0) == (@height(region, wall) < 0)
+
+  row = region.rows[wall - region.size]
+  proof total_of_weights(region, row, @weights)
+  @weights.weigh(row).compare(integer(0))
+}
+
+// Returns the corners that the wall doesn't cut off, and the edges that it crosses.
+fn find_sources(region: Region, wall: Size, corners: [Corner]) -> List<Source> {
+  proved require region.size <= wall < region.wall_count()
+  proved require every corner in corners { corner.fits(region, wall) }
+  claim has_no_repeats(result)
+  claim every source in result { is_source(region, wall, corners, source) }
+
+  var sources = List<Source>(), inside = List<Size>(), outside = List<Size>()
+  for at, corner in corners {
+    invariant has_no_repeats(sources) and has_no_repeats(inside) and has_no_repeats(outside)
+    invariant every near in inside { near < at and corners[near].height(region, wall) > 0 }
+    invariant every far in outside { far < at and corners[far].height(region, wall) < 0 }
+    invariant every source in sources {
+      source is :kept(done) and done < at and corners[done].height(region, wall) >= 0
+    }
+
+    side = corner.side(region, wall)
+    if side > 0 { inside.push(at) }
+    if side < 0 { outside.push(at) } else { sources.push(:kept(at)) }
+  }
+
+  for at, near in inside {
+    invariant has_no_repeats(sources)
+    invariant every source in sources { is_source(region, wall, corners, source) }
+    invariant every source in sources {
+      if source is :crossed(start, _) { inside[..at].has(start) }
+    }
+
+    sources.append(edges_from(region, corners, near, outside))
+  }
+
+  sources
 }
 
 // Returns the corner where the wall crosses the line between two others.
@@ -75,43 +151,38 @@ fn crossing(region: Region, wall: Size, inside: Corner, outside: Corner) -> Corn
   Corner { weights, walls }
 }
 
+fn corner_from(region: Region, wall: Size, corners: [Corner], source: Source) -> Corner {
+  proved require region.size <= wall < region.wall_count()
+  proved require every corner in corners { corner.fits(region, wall) }
+  proved require is_source(region, wall, corners, source)
+  claim result.fits(region, wall + 1) and result.comes_from(region, wall, corners, source)
+
+  match source {
+    :crossed(near, far) => crossing(region, wall, corners[near], corners[far])
+    :kept(at) => {
+      var corner = corners[at]
+      if corner.side(region, wall) == 0 { corner.walls.add(wall) }
+      corner
+    }
+  }
+}
+
 // Returns the corners that are left once the wall is in place.
 fn cut(region: Region, wall: Size, corners: [Corner]) -> List<Corner> {
   proved require region.size <= wall < region.wall_count()
   proved require every corner in corners { corner.fits(region, wall) }
+  proved require are_apart(corners)
   claim every corner in result { corner.fits(region, wall + 1) }
+  claim are_apart(result)
 
-  var inside = List<Corner>(), outside = List<Corner>(), left = List<Corner>()
-  for corner in corners {
-    invariant every near in inside { near.fits(region, wall) and near.height(region, wall) > 0 }
-    invariant every far in outside { far.fits(region, wall) and far.height(region, wall) < 0 }
-    invariant every each in left { each.fits(region, wall + 1) }
-
-    proof heights_of_weights(region, corner.weights)
-    side = corner.weights.weigh(region.rows[wall - region.size]).compare(integer(0))
-    prove corner.height(region, wall) == weighed(region.rows[wall - region.size], corner.weights)
-    if side < 0 {
-      outside.push(corner)
-      continue
+  sources = find_sources(region, wall, corners)
+  left = sources.map(source => corner_from(region, wall, corners, source))
+  prove every i in 0..left.size {
+    every j in 0..left.size {
+      if left[i].is_on_all(left[j]) { sources[i] == sources[j] }
     }
-
-    var kept = copy corner
-    if side > 0 { inside.push(corner) } else { kept.walls.add(wall) }
-    left.push(kept)
-  }
-
-  for near in inside {
-    invariant every each in left { each.fits(region, wall + 1) }
-
-    for far in outside {
-      invariant every each in left { each.fits(region, wall + 1) }
-
-      // An edge lies on at least this many walls, which rules out most pairs cheaply.
-      if near.walls.count_shared(far.walls) < region.size - 2 { continue }
-      var shared = copy near.walls
-      shared.retain_all(far.walls)
-      if is_edge(corners, shared) { left.push(crossing(region, wall, near, far)) }
-    }
+  } by {
+    stay_apart(region, wall, corners, sources[i], left[i], sources[j], left[j])
   }
 
   left
@@ -127,14 +198,28 @@ fn comes_before(a: Weights, b: Weights) -> Bool {
   false
 }
 
+pub spec fn are_same(a: Weights, b: Weights) -> Bool {
+  a.parts.size == b.parts.size and every i in 0..a.parts.size {
+    entry(a.parts, i) * b.whole.value() == entry(b.parts, i) * a.whole.value()
+  }
+}
+
+pub spec fn are_all_different(corners: [Weights]) -> Bool {
+  every i, a in corners {
+    every j, b in corners { i == j or not are_same(a, b) }
+  }
+}
+
 // Returns none at all if the preferences are contradictory.
 pub fn find_corners(card: Scorecard) -> List<Weights> {
   claim every corner in result { card.accepts(corner) }
+  claim are_all_different(result)
 
   region = Region { size: card.criteria.size, rows: rows_of(card.preferences) }
   var corners = List.filled_by(region.size, criterion => lone_criterion(region, criterion))
   for wall in region.size..region.size + region.rows.size {
     invariant every corner in corners { corner.fits(region, wall) }
+    invariant are_apart(corners)
 
     corners = cut(region, wall, corners)
   }
@@ -144,6 +229,15 @@ pub fn find_corners(card: Scorecard) -> List<Weights> {
   }
 
   var found = corners.map(corner => corner.weights)
+  prove every a in corners {
+    every b in corners {
+      if are_same(a.weights, b.weights) { a.is_on_all(b) }
+    }
+  } by {
+    same_walls(region, a, b)
+  }
+
+  prove are_all_different(found)
   found.sort_with(comes_before)
   found
 }
