@@ -6,27 +6,34 @@
 part proofs/corners
 
 import big { Integer }
-import bitset { BitSet }
 import ./fraction { integer }
 import ./region {
   Region, heights_blend, heights_of_weights, holds_if_acceptable, positive_blend, total_of_weights,
   vector_of,
 }
 import ./scorecard { Scorecard, rows_of }
+import ./walls { Walls }
 import ./weights {
   Row, Weights, add_multiple, constant_row, entry, in_lowest_terms, is_divided, weighed,
 }
 
 // `walls` has the limits that the corner lies exactly on, as region.stet numbers them.
-data Corner { weights: Weights, walls: BitSet }
+data Corner { weights: Weights, walls: Walls }
 
 fn lone_criterion(region: Region, criterion: Int) -> Corner {
   proved require 0 <= criterion < region.size
   claim result.fits(region, region.size)
   claim every wall in 0..region.size { result.walls.has(wall) == (wall != criterion) }
 
-  var walls = BitSet.new().complement(region.size)
-  walls.remove(criterion)
+  var walls = Walls()
+  for wall in 0..region.size {
+    invariant every other: Int {
+      walls.has(other) == (0 <= other < wall and other != criterion)
+    }
+
+    if wall != criterion { walls.add(wall) }
+  }
+
   parts = List.filled_by(region.size, at => integer(if at == criterion { 1 } else { 0 }))
   weights = Weights.from_parts(parts) else panic("one of these parts is positive")
   proof heights_of_weights(region, weights)
@@ -40,8 +47,7 @@ type Source = kept(Size) | crossed(inside: Size, outside: Size)
 fn is_edge(corners: [Corner], near: Size, far: Size) -> Bool {
   claim result == are_neighbors(corners, near, far)
 
-  var shared = copy corners[near].walls
-  shared.retain_all(corners[far].walls)
+  shared = corners[near].walls.shared_with(corners[far].walls)
   for at, corner in corners {
     invariant every done in 0..at {
       done == near or done == far or not corners[done].is_on_shared(corners[near], corners[far])
@@ -145,8 +151,7 @@ fn crossing(region: Region, wall: Size, inside: Corner, outside: Corner) -> Corn
   weights = in_lowest_terms(parts)
   proof crossing_heights(region, wall, inside.weights, outside.weights, parts, weights)
 
-  var walls = copy inside.walls
-  walls.retain_all(outside.walls)
+  var walls = inside.walls.shared_with(outside.walls)
   walls.add(wall)
   Corner { weights, walls }
 }
