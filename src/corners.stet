@@ -3,13 +3,13 @@
 // It starts with the corners that put all the weight on one criterion, and cuts the region with one
 // row at a time. A cut drops the corners on its wrong side, and adds one on each edge that it
 // crosses.
-part proofs/corners
+part proofs/corners, proofs/complete
 
 import big { Integer }
 import ./fraction { integer }
 import ./region {
-  Region, heights_blend, heights_of_weights, holds_if_acceptable, positive_blend, total_of_weights,
-  vector_of,
+  Region, Vector, heights_blend, heights_of_weights, holds_if_acceptable, less_slack,
+  positive_blend, total_of_weights, vector_of, weights_are_point,
 }
 import ./scorecard { Scorecard, rows_of }
 import ./walls { Walls }
@@ -70,10 +70,26 @@ fn edges_from(region: Region, corners: [Corner], near: Size, outside: [Size]) ->
       and are_neighbors(corners, near, far)
   }
 
+  claim every wall: Size {
+    every far in outside {
+      if are_neighbors(corners, near, far) and shares_enough(region, wall, corners, near, far) {
+        result.has(:crossed(near, far))
+      }
+    }
+  }
+
   var edges = List<Source>()
   walls = corners[near].walls
   for at, far in outside {
     invariant has_no_repeats(edges)
+    invariant every wall: Size {
+      every done in outside[..at] {
+        if are_neighbors(corners, near, done) and shares_enough(region, wall, corners, near, done) {
+          edges.has(:crossed(near, done))
+        }
+      }
+    }
+
     invariant every source in edges {
       source is :crossed(start, end)
         and start == near
@@ -105,6 +121,9 @@ fn find_sources(region: Region, wall: Size, corners: [Corner]) -> List<Source> {
   proved require every corner in corners { corner.fits(region, wall) }
   claim has_no_repeats(result)
   claim every source in result { is_source(region, wall, corners, source) }
+  claim every source: Source {
+    if is_sought(region, wall, corners, source) { result.has(source) }
+  }
 
   var sources = List<Source>(), inside = List<Size>(), outside = List<Size>()
   for at, corner in corners {
@@ -113,6 +132,18 @@ fn find_sources(region: Region, wall: Size, corners: [Corner]) -> List<Source> {
     invariant every far in outside { far < at and corners[far].height(region, wall) < 0 }
     invariant every source in sources {
       source is :kept(done) and done < at and corners[done].height(region, wall) >= 0
+    }
+
+    invariant every done in 0..at {
+      if corners[done].height(region, wall) < 0 {
+        outside.has(done)
+      } else {
+        sources.has(:kept(done))
+      }
+    }
+
+    invariant every done in 0..at {
+      if corners[done].height(region, wall) > 0 { inside.has(done) }
     }
 
     side = corner.side(region, wall)
@@ -125,6 +156,12 @@ fn find_sources(region: Region, wall: Size, corners: [Corner]) -> List<Source> {
     invariant every source in sources { is_source(region, wall, corners, source) }
     invariant every source in sources {
       if source is :crossed(start, _) { inside[..at].has(start) }
+    }
+
+    invariant every source: Source {
+      if is_sought(region, wall, corners, source) {
+        sources.has(source) or (source is :crossed(start, _) and inside[at..].has(start))
+      }
     }
 
     sources.append(edges_from(region, corners, near, outside))
@@ -174,11 +211,8 @@ fn corner_from(region: Region, wall: Size, corners: [Corner], source: Source) ->
 
 // Returns the corners that are left once the wall is in place.
 fn cut(region: Region, wall: Size, corners: [Corner]) -> List<Corner> {
-  proved require region.size <= wall < region.wall_count()
-  proved require every corner in corners { corner.fits(region, wall) }
-  proved require are_apart(corners)
-  claim every corner in result { corner.fits(region, wall + 1) }
-  claim are_apart(result)
+  proved require wall < region.wall_count() and are_corners(region, wall, corners)
+  claim are_corners(region, wall + 1, result)
 
   sources = find_sources(region, wall, corners)
   left = sources.map(source => corner_from(region, wall, corners, source))
@@ -188,6 +222,14 @@ fn cut(region: Region, wall: Size, corners: [Corner]) -> List<Corner> {
     }
   } by {
     stay_apart(region, wall, corners, sources[i], left[i], sources[j], left[j])
+  }
+
+  prove every point: Vector {
+    if region.is_point(wall + 1, point) {
+      any corner in left { region.is_within(wall + 1, corner.vector(), point) }
+    }
+  } by {
+    cut_reaches(region, wall, corners, sources, left, point)
   }
 
   left
@@ -222,9 +264,9 @@ pub fn find_corners(card: Scorecard) -> List<Weights> {
 
   region = Region { size: card.criteria.size, rows: rows_of(card.preferences) }
   var corners = List.filled_by(region.size, criterion => lone_criterion(region, criterion))
+  proof first_corners(region, corners)
   for wall in region.size..region.size + region.rows.size {
-    invariant every corner in corners { corner.fits(region, wall) }
-    invariant are_apart(corners)
+    invariant are_corners(region, wall, corners)
 
     corners = cut(region, wall, corners)
   }

@@ -2,6 +2,8 @@
 //
 // The region is bounded by walls. Wall i, for each criterion i, is where that weight is zero, and
 // the rows are numbered after those. A `count` means that only the walls below it are in place yet.
+part proofs/sliding, proofs/directions
+
 import big { Integer }
 import ./search { none_negative }
 import ./weights { Row, Weights, entry, weighed }

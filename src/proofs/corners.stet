@@ -1,6 +1,8 @@
 // Why each cut keeps the list of corners right.
 part of corners
 
+spec fn Corner.vector(self) -> Vector { vector_of(@weights) }
+
 spec fn Corner.height(self, region: Region, wall: Int) -> Int {
   region.height(wall, vector_of(@weights))
 }
