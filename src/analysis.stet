@@ -1,6 +1,6 @@
 // Answers every question about a scorecard, once its preferences are known to be compatible.
 import ./conflicts { Conflict, are_true_conflicts, find_conflicts }
-import ./corners { are_all_different, find_corners }
+import ./corners { are_true_corners, find_corners, hide_nothing }
 import ./matchups { Matchup, find_matchup, is_true_matchup }
 import ./middle { find_middle }
 import ./scorecard { Scorecard }
@@ -75,8 +75,7 @@ pub fn analyze(card: Scorecard) -> Outcome {
   }
 
   claim if result is :ranked(findings) {
-    every corner in findings.corners { card.accepts(corner) }
-      and are_all_different(findings.corners)
+    are_true_corners(card, findings.corners) and hide_nothing(card, findings.corners)
   }
 
   claim if result is :ranked(findings) { are_true_standings(card, findings.standings) }

@@ -3,15 +3,15 @@
 // It starts with the corners that put all the weight on one criterion, and cuts the region with one
 // row at a time. A cut drops the corners on its wrong side, and adds one on each edge that it
 // crosses.
-part proofs/corners, proofs/complete
+part proofs/corners, proofs/complete, proofs/listed
 
 import big { Integer }
 import ./fraction { integer }
 import ./region {
-  Region, Vector, heights_blend, heights_of_weights, holds_if_acceptable, less_slack,
+  Region, Vector, heights_blend, heights_of_weights, holds_if_acceptable, less_slack, point_or_zero,
   positive_blend, total_of_weights, vector_of, weights_are_point,
 }
-import ./scorecard { Scorecard, rows_of }
+import ./scorecard { Scorecard, has_rows_of, rows_of }
 import ./walls { Walls }
 import ./weights {
   Row, Weights, add_multiple, constant_row, entry, in_lowest_terms, is_divided, weighed,
@@ -245,22 +245,64 @@ fn comes_before(a: Weights, b: Weights) -> Bool {
   false
 }
 
-pub spec fn are_same(a: Weights, b: Weights) -> Bool {
+spec fn are_same(a: Weights, b: Weights) -> Bool {
   a.parts.size == b.parts.size and every i in 0..a.parts.size {
     entry(a.parts, i) * b.whole.value() == entry(b.parts, i) * a.whole.value()
   }
 }
 
-pub spec fn are_all_different(corners: [Weights]) -> Bool {
+spec fn are_all_different(corners: [Weights]) -> Bool {
   every i, a in corners {
     every j, b in corners { i == j or not are_same(a, b) }
   }
 }
 
+// Wherever `weights` has a zero or meets a preference with nothing to spare, so does `other`.
+spec fn is_at_same_limits(card: Scorecard, weights: Weights, other: Weights) -> Bool {
+  every i in 0..card.criteria.size {
+    if entry(weights.parts, i) == 0 { entry(other.parts, i) == 0 }
+  }
+    and every preference in card.preferences {
+      every row in preference.rows {
+        if weighed(row, weights) == 0 { weighed(row, other) == 0 }
+      }
+    }
+}
+
+// A corner is acceptable, and is pinned down by the limits that it's at.
+spec fn is_corner(card: Scorecard, weights: Weights) -> Bool {
+  card.accepts(weights) and every other: Weights {
+    if card.accepts(other) and is_at_same_limits(card, weights, other) { are_same(weights, other) }
+  }
+}
+
+// The list has every corner once, and nothing else.
+pub spec fn are_true_corners(card: Scorecard, listed: [Weights]) -> Bool {
+  every corner in listed { is_corner(card, corner) }
+    and are_all_different(listed)
+    and every weights: Weights {
+      if is_corner(card, weights) {
+        any corner in listed { are_same(weights, corner) }
+      }
+    }
+}
+
+// A team that only looks at the corners misses nothing: no acceptable weights break a limit that
+// they all meet.
+pub spec fn hide_nothing(card: Scorecard, listed: [Weights]) -> Bool {
+  every limit: Row {
+    every weights: Weights {
+      if card.accepts(weights) and weighed(limit, weights) < 0 {
+        any corner in listed { weighed(limit, corner) < 0 }
+      }
+    }
+  }
+}
+
 // Returns none at all if the preferences are contradictory.
 pub fn find_corners(card: Scorecard) -> List<Weights> {
-  claim every corner in result { card.accepts(corner) }
-  claim are_all_different(result)
+  claim are_true_corners(card, result)
+  claim hide_nothing(card, result)
 
   region = Region { size: card.criteria.size, rows: rows_of(card.preferences) }
   var corners = List.filled_by(region.size, criterion => lone_criterion(region, criterion))
@@ -271,20 +313,8 @@ pub fn find_corners(card: Scorecard) -> List<Weights> {
     corners = cut(region, wall, corners)
   }
 
-  prove every corner in corners { card.accepts(corner.weights) } by {
-    holds_if_acceptable(region, corner.weights)
-  }
-
   var found = corners.map(corner => corner.weights)
-  prove every a in corners {
-    every b in corners {
-      if are_same(a.weights, b.weights) { a.is_on_all(b) }
-    }
-  } by {
-    same_walls(region, a, b)
-  }
-
-  prove are_all_different(found)
+  proof last_corners(card, region, corners, found)
   found.sort_with(comes_before)
   found
 }

@@ -22,6 +22,14 @@ test "the region may be a line, a point or empty" {
   expect corners_of("a >= 60%\nb >= 60%") == []
 }
 
+test "a region may have more sides than a word has bits" {
+  // Each line touches a curve, so each adds a side to the triangle's three.
+  agreed = List.filled_by(140, at => "a + {(at + 1) * (at + 1)} c >= {2 * (at + 1)} b").join("\n")
+  rows = List.filled_by(140, at => [1, -2 * (at + 1), (at + 1) * (at + 1)])
+  (found, expected) = (corners_of(agreed), model.crossings(rows).map(point => weights_of(point)))
+  expect found.size == 143 and expected.size == 143 and expected.all(corner => found.has(corner))
+}
+
 test "finds the same corners as the model" (sketch: Sketch) {
   found = find_corners(sketch.card())
   expected = model.crossings(model.agreed_rows(sketch)).map(point => weights_of(point))

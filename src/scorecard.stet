@@ -112,7 +112,18 @@ pub fn Scorecard.total(self, option: Size, weights: Weights) -> Fraction {
   Fraction(weights.weigh(@options[option].scores), weights.whole.mul(@scale))
 }
 
+// These are all the preferences' rows, and no others.
+pub spec fn has_rows_of(rows: [Row], preferences: [Preference]) -> Bool {
+  every preference in preferences {
+    every row in preference.rows { rows.has(row) }
+  }
+    and every row in rows {
+      any preference in preferences { preference.rows.has(row) }
+    }
+}
+
 pub fn rows_of(preferences: [Preference]) -> List<Row> {
+  claim has_rows_of(result, preferences)
   claim every weights: Weights {
     none_negative(result, weights) == all_hold(preferences, weights)
   }

@@ -155,19 +155,3 @@ proof fn stay_apart(
     }
   }
 }
-
-proof fn same_walls(region: Region, a: Corner, b: Corner) {
-  require a.fits(region, region.wall_count()), b.fits(region, region.wall_count())
-  require are_same(a.weights, b.weights)
-  claim a.is_on_all(b)
-
-  heights_blend(
-    region,
-    b.weights.whole.value(),
-    vector_of(a.weights),
-    a.weights.whole.value(),
-    vector_of(b.weights),
-    0,
-    vector_of(b.weights),
-  )
-}
