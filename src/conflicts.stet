@@ -58,7 +58,6 @@ fn narrow(size: Size, preferences: [Preference]) -> Conflict {
 
   var needed = copy preferences
   for at, suspect in reverse preferences {
-    invariant not are_compatible(size, needed)
     invariant every preference in needed { preferences.has(preference) }
     invariant every tried in preferences[at..] {
       if needed.has(tried) { can_hold_without(size, needed, tried.line) }
@@ -79,12 +78,6 @@ pub fn find_conflicts(card: Scorecard) -> List<Conflict> {
 
   var conflicts = List<Conflict>(), rest = card.preferences
   while not can_all_hold(card.criteria.size, rest) {
-    invariant if conflicts.is_empty() {
-      rest == card.preferences
-    } else {
-      not are_compatible(card.criteria.size, card.preferences)
-    }
-
     invariant every preference in rest {
       card.preferences.has(preference) and not is_named(conflicts, preference)
     }

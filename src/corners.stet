@@ -8,8 +8,8 @@ part proofs/corners, proofs/complete, proofs/listed
 import big { Integer }
 import ./fraction { integer }
 import ./region {
-  Region, Vector, heights_blend, heights_of_weights, holds_if_acceptable, less_slack, point_or_zero,
-  positive_blend, total_of_weights, vector_of, weights_are_point,
+  Region, Vector, heights_blend, heights_of_weights, holds_if_acceptable, less_slack,
+  total_of_weights, vector_of, weights_are_point,
 }
 import ./scorecard { Scorecard, has_rows_of, rows_of }
 import ./walls { Walls }
@@ -49,10 +49,6 @@ fn is_edge(corners: [Corner], near: Size, far: Size) -> Bool {
 
   shared = corners[near].walls.shared_with(corners[far].walls)
   for at, corner in corners {
-    invariant every done in 0..at {
-      done == near or done == far or not corners[done].is_on_shared(corners[near], corners[far])
-    }
-
     if corner.walls.has_all(shared) and at != near and at != far { return false }
   }
 
@@ -81,15 +77,6 @@ fn edges_from(region: Region, corners: [Corner], near: Size, outside: [Size]) ->
   var edges = List<Source>()
   walls = corners[near].walls
   for at, far in outside {
-    invariant has_no_repeats(edges)
-    invariant every wall: Size {
-      every done in outside[..at] {
-        if are_neighbors(corners, near, done) and shares_enough(region, wall, corners, near, done) {
-          edges.has(:crossed(near, done))
-        }
-      }
-    }
-
     invariant every source in edges {
       source is :crossed(start, end)
         and start == near
@@ -152,8 +139,6 @@ fn find_sources(region: Region, wall: Size, corners: [Corner]) -> List<Source> {
   }
 
   for at, near in inside {
-    invariant has_no_repeats(sources)
-    invariant every source in sources { is_source(region, wall, corners, source) }
     invariant every source in sources {
       if source is :crossed(start, _) { inside[..at].has(start) }
     }

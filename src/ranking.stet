@@ -57,8 +57,4 @@ proof fn ahead_of_new_place(card: Scorecard, weights: Weights, order: [Size], at
   }
 
   claim count_ahead(card, weights, order, order[at]) == at
-
-  prove every i in 0..=order.size {
-    count_ahead(card, weights, order[..i], order[at]) == min(i, at)
-  }
 }

@@ -117,12 +117,6 @@ pub proof fn heights_blend(
 pub proof fn total_of_weights(region: Region, row: [Integer], weights: Weights) {
   require weights.parts.size == region.size
   claim region.total(row, vector_of(weights)) == weighed(row, weights)
-
-  sum_same(
-    range_list(0, region.size),
-    i => entry(row, i) * vector_of(weights).at(i),
-    i => entry(row, i) * entry(weights.parts, i),
-  )
 }
 
 pub proof fn heights_of_weights(region: Region, weights: Weights) {
@@ -133,8 +127,6 @@ pub proof fn heights_of_weights(region: Region, weights: Weights) {
 
   claim every at, row in region.rows {
     region.height(region.size + at, vector_of(weights)) == weighed(row, weights)
-  } by {
-    total_of_weights(region, row, weights)
   }
 }
 
@@ -143,11 +135,6 @@ pub proof fn holds_if_acceptable(region: Region, weights: Weights) {
   claim region.holds(region.wall_count(), vector_of(weights)) == none_negative(region.rows, weights)
 
   heights_of_weights(region, weights)
-  prove every wall in region.size..region.wall_count() {
-    region.height(wall, vector_of(weights)) == weighed(region.rows[wall - region.size], weights)
-  } by {
-    total_of_weights(region, region.rows[wall - region.size], weights)
-  }
 }
 
 // `w` is on the right side of every wall, and on just the walls that `u` and `v` share.
@@ -172,23 +159,4 @@ pub proof fn positive_blend(
   claim region.is_between(count, w, u, v)
 
   heights_blend(region, scale, w, a, u, b, v)
-  prove every wall in 0..count {
-    region.height(wall, w) >= 0
-      and (region.height(wall, w) == 0)
-        == (region.height(wall, u) == 0 and region.height(wall, v) == 0)
-  } by {
-    positive_sum(
-      scale,
-      region.height(wall, w),
-      a,
-      region.height(wall, u),
-      b,
-      region.height(wall, v),
-    )
-  }
-}
-
-proof fn positive_sum(scale: Int, w: Int, a: Int, u: Int, b: Int, v: Int) {
-  require scale > 0, a > 0, b > 0, u >= 0, v >= 0, scale * w == a * u + b * v
-  claim w >= 0 and (w == 0) == (u == 0 and v == 0)
 }

@@ -127,7 +127,6 @@ pub fn find_smallest_shift(card: Scorecard, current: Weights, leader: Size) -> S
   for rival in 0..card.options.size {
     invariant if best is some(found) { dethrones(card, leader, found) }
     invariant every done in 0..rival { is_covered(card, current, leader, done, best) }
-    invariant shows_first_rival(card, current, leader, best)
 
     best = smaller(current, best, shift_toward(card, current, leader, rival))
   }

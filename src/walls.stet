@@ -45,11 +45,7 @@ pub fn Walls.has_all(self, other: Walls) -> Bool {
     }
 
     missing = word & ~@word(at)
-    if missing != 0 {
-      spec wall = 64 * at + missing.trailing_zeros()
-      prove other.has(wall) and not @has(wall)
-      return false
-    }
+    if missing != 0 { return false }
   }
 
   true

@@ -55,6 +55,8 @@ pub fn in_lowest_terms(parts: [Integer]) -> Weights {
   for part in parts { common = gcd(common, part) }
   weights = Weights.from_parts(parts.map(part => divide_exactly(part, common)))
     else panic("a blend of weights isn't weights")
+
+  // This names the divisor that the claim asks for.
   prove is_divided(parts, common.value(), weights)
   weights
 }

@@ -109,18 +109,14 @@ proof fn crossing_heights(
 
   claim region.is_between(wall, w, u, v) and region.height(wall, w) == 0
 
-  total_of_weights(region, row, inside)
   total_of_weights(region, row, outside)
   spec (a, b) = (-region.height(wall, v), region.height(wall, u))
-  prove a == -weighed(row, outside) and b == weighed(row, inside)
   prove every divisor: Integer {
     if is_divided(parts, divisor.value(), blend) {
       region.is_between(wall, w, u, v) and region.height(wall, w) == 0
     }
   } by {
     heights_blend(region, divisor.value(), w, a, u, b, v)
-    positive_blend(region, wall, divisor.value(), w, a, u, b, v)
-    prove divisor.value() * region.height(wall, w) == 0
   }
 }
 
@@ -140,6 +136,8 @@ proof fn stay_apart(
   require corner.is_on_all(other)
   claim source == other_source
 
+  // In each case, different sources would mean that two earlier corners weren't apart, or that an
+  // edge had a third corner.
   match (source, other_source) {
     (:kept(at), :kept(other_at)) => { prove corners[at].is_on_all(corners[other_at]) }
     (:kept(at), :crossed(near, far)) => {

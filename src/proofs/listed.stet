@@ -11,7 +11,6 @@ proof fn accepts_points(card: Scorecard, region: Region, weights: Weights) {
   claim if card.accepts(weights) { region.is_point(region.wall_count(), vector_of(weights)) }
 
   holds_if_acceptable(region, weights)
-  if card.accepts(weights) { weights_are_point(region, region.wall_count(), weights) }
 }
 
 proof fn limits_are_walls(card: Scorecard, region: Region, weights: Weights, other: Weights) {
@@ -63,10 +62,11 @@ proof fn is_pinned(region: Region, corners: [Corner], at: Int, other: Weights) {
   if region.is_point(count, slide.end) {
     spec lower = corner_within(region, count, corners, slide.end)
     prove corners[lower].is_on_all(corners[at])
+
+    // That corner is on more walls than this one, so this can't happen.
     prove false
   }
 
-  point_or_zero(region, count, [], slide.end)
   prove every i in 0..region.size { region.height(i, slide.end) == slide.end.at(i) }
   proportional(slide.keep, corners[at].weights, slide.away, other)
 }
@@ -77,11 +77,6 @@ proof fn proportional(a_times: Int, a: Weights, b_times: Int, b: Weights) {
   claim are_same(a, b)
 
   proportional_sums(a_times, a, b_times, b, a.parts.size)
-  prove every i in 0..a.parts.size {
-    entry(a.parts, i) * b.whole.value() == entry(b.parts, i) * a.whole.value()
-  } by {
-    cancel(a_times, entry(a.parts, i), a.whole.value(), b_times, entry(b.parts, i), b.whole.value())
-  }
 }
 
 proof fn proportional_sums(a_times: Int, a: Weights, b_times: Int, b: Weights, count: Int) {
@@ -91,11 +86,6 @@ proof fn proportional_sums(a_times: Int, a: Weights, b_times: Int, b: Weights, c
     == b_times * range_list(0, count).sum(i => entry(b.parts, i))
 
   if count > 0 { proportional_sums(a_times, a, b_times, b, count - 1) }
-}
-
-proof fn cancel(a_times: Int, a: Int, a_whole: Int, b_times: Int, b: Int, b_whole: Int) {
-  require a_times > 0, a_times * a == b_times * b, a_times * a_whole == b_times * b_whole
-  claim a * b_whole == b * a_whole
 }
 
 proof fn last_corners(card: Scorecard, region: Region, corners: [Corner], listed: [Weights]) {
@@ -131,10 +121,8 @@ proof fn last_corners(card: Scorecard, region: Region, corners: [Corner], listed
       any corner in listed { are_same(weights, corner) }
     }
   } by {
-    accepts_points(card, region, weights)
     spec at = corner_within(region, count, corners, vector_of(weights))
     limits_are_walls(card, region, weights, listed[at])
-    prove are_same(weights, listed[at])
   }
 
   prove every limit: Row {
@@ -148,6 +136,5 @@ proof fn last_corners(card: Scorecard, region: Region, corners: [Corner], listed
     total_of_weights(region, limit, weights)
     spec at = corner_beside(region, count, corners, limit, vector_of(weights))
     total_of_weights(region, limit, listed[at])
-    prove weighed(limit, listed[at]) < 0
   }
 }

@@ -33,9 +33,6 @@ pub proof fn point_or_zero(region: Region, count: Int, row: [Integer], v: Vector
   claim region.total(row, v) == 0
   claim every wall in 0..region.wall_count() { region.height(wall, v) == 0 }
 
-  prove every axis in 0..region.size { region.height(axis, v) == v.at(axis) }
-
-  totals_blend(region, row, 1, v, 0, v, 0, v)
   heights_blend(region, 1, v, 0, v, 0, v)
 }
 
