@@ -30,5 +30,14 @@ expect_text out 'line 7:  speed >= 40%'
 expect_exit 2 "$PROGRAM" missing
 expect_text err 'no such file or folder'
 
+expect_exit 2 "$PROGRAM" --unknown card
+expect_text err 'unknown option'
+
+# A report that was lost mustn't look like an answer.
+if [ -w /dev/full ]; then
+  expect_exit 3 sh -c '"$PROGRAM" card > /dev/full'
+  expect_text err 'the report is incomplete'
+fi
+
 expect_exit 0 "$PROGRAM" --help
 expect_text out usage
