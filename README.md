@@ -67,20 +67,29 @@ A shift's size is the share of all the weight that changes hands. A winner's wei
 
 ## What's proved, checked and tested
 
-**Proved:** no weighting has a negative weight, and each adds up to exactly one. The options that are called first under a weighting are exactly those with the highest total.
+The proofs start from the scorecard once it has been read into numbers, and end at the exact values that the report is made from. They cover every run that finishes, and don't say that a run does. The main claims are on `analyze`, in src/analysis.stet.
+
+**Proved:**
+- No weighting has a negative weight, and each adds up to exactly one.
+- The list of corners has every corner once, and nothing else. A corner is an acceptable weighting that's the only one at all the limits that it's at. No acceptable weights break a limit that all the listed corners meet.
+- The options that are called first under a weighting are exactly those with the highest total. The ranking has every option once, in order, and an option's place is one more than the number that are ahead of it.
+- Each weight and total has its exact value, and a shift's size is the share of the weight that changes hands.
+- The lines that the current weights are said to break are exactly those that they do break. If the scorecard has current weights, those are the ones that are used.
 
 **Checked on every run.** A solver that isn't proved proposes each answer with its evidence, and the program stops with a panic if the evidence doesn't hold. It's proved that any answers which pass those checks keep these rules:
 - Every possible winner comes with acceptable weights that put it first. One that "at best ties" is never first alone.
 - An option is ruled out only when no acceptable weighting lets it win or tie.
-- Options are ranked only if some weights are acceptable. Otherwise at least one group of preferences is named, and each named group can't all hold.
+- Options are ranked exactly when some weights are acceptable. Otherwise at least one group of the scorecard's own lines is named. Each group can't all hold, but could without any one of its lines. No line is in two groups, and the lines that are in none can all hold.
 - One option is said to always beat another exactly when it does under every acceptable weighting.
-- At the reported shift a rival has caught up, there are acceptable weights that put it ahead, and no smaller acceptable shift puts anyone ahead. A leader that's called safe is first under every acceptable weighting.
+- At the reported shift a rival has caught up, there are acceptable weights that put it ahead, and no smaller acceptable shift puts anyone ahead. Any rival that's earlier in the file needs a larger shift, or can't get ahead at all. A leader that's called safe is first under every acceptable weighting.
+- The weights that stand in for missing current ones are acceptable.
 
 **Only tested:**
-- Reading the scorecard, sorting the ranking table, and turning the answers into words and numbers.
-- That the solver finishes, and that its evidence always passes.
-- That the corners are right and complete. They're compared with a brute-force model for three criteria, and with the solver for five. None of the rules above relies on them, apart from their use in choosing the current weights when none are given.
-- That a winner's lead is its widest, and that no named preference or rival could be left out.
+- Reading the scorecard. Generated preferences, with chains, every comparison, subtraction and lone numbers, are compared with what their words mean.
+- Writing the report: its words, its digits, which value goes in which cell, and a shift's row of changes. Generated scorecards of three criteria and up to five options are typed out, and their reports are read back and checked against the typed words.
+- That the program finishes without a panic, which includes that the solver's evidence always passes.
+- That a winner's lead is its widest, that no rival could be left out of those that rule an option out, and that the stand-in weights are in the middle.
+- The order of the corners, and that fractions are in their lowest terms.
 
 ## Size
 
