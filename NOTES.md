@@ -26,3 +26,5 @@
 - Options that tie at the current weights are all leaders, and each gets its own shift, which may be zero.
 - If several rivals need equally small shifts, the first in the file is shown.
 - The rival in a shift is ahead of the leader at the "ahead" row, but a third option may be first there.
+- In the ranking, options with the same total share a place, and stay in the file's order.
+- Corners are listed by the first criterion's weight, highest first, then by the second's, and so on.

@@ -71,7 +71,7 @@ The proofs start from the scorecard once it has been read into numbers, and end 
 
 **Proved:**
 - No weighting has a negative weight, and each adds up to exactly one.
-- The list of corners has every corner once, and nothing else. A corner is an acceptable weighting that's the only one at all the limits that it's at. No acceptable weights break a limit that all the listed corners meet.
+- The list of corners has every corner once, and nothing else. A corner is an acceptable weighting that's pinned down by its zeros and by the preferences that it only just meets. No acceptable weights break a limit that all the listed corners meet.
 - The options that are called first under a weighting are exactly those with the highest total. The ranking has every option once, in order, and an option's place is one more than the number that are ahead of it.
 - Each weight and total has its exact value, and a shift's size is the share of the weight that changes hands.
 - The lines that the current weights are said to break are exactly those that they do break. If the scorecard has current weights, those are the ones that are used.
@@ -89,7 +89,7 @@ The proofs start from the scorecard once it has been read into numbers, and end 
 - Writing the report: its words, its digits, which value goes in which cell, and a shift's row of changes. Generated scorecards of three criteria and up to five options are typed out, and their reports are read back and checked against the typed words.
 - That the program finishes without a panic, which includes that the solver's evidence always passes.
 - That a winner's lead is its widest, that no rival could be left out of those that rule an option out, and that the stand-in weights are in the middle.
-- The order of the corners, and that fractions are in their lowest terms.
+- The order of the corners and of options that share a place, and that fractions are in their lowest terms.
 
 ## Size
 
