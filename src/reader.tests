@@ -53,6 +53,16 @@ test "names a mistake in the layout or the headings" {
   expect mistake_in("[scores]\nAcme, 7, 8") == "2: expected the name of a criterion, not \"7\""
 }
 
+test "refuses headings whose words about direction it would otherwise ignore" {
+  headings = each(
+    "agency, quality, Avg # of days to fill (lower is better)",
+    "Rank (lower is better), quality, speed",
+    "agency, quality, complaints (fewer is better)",
+  )
+
+  expect mistake_in("[scores]\n{headings}\nAcme, 1, 2").starts_with("2: ")
+}
+
 test "names a mistake further down" {
   top = "[scores]\nx, a, b\nAcme, 1, 2\n"
   expect mistake_in(top + each("Bolt, 1", "Bolt, 1, 2, 3")) == "4: expected a name and 2 scores"
