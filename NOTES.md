@@ -17,7 +17,9 @@
 
 ## Other rules that a user would notice
 - Names are compared without regard to case or spacing. Two options or two criteria can't share a name, and a criterion's name needs a letter.
-- A heading that has "low" and "better" in it, but doesn't end with exactly `(lower is better)`, is refused. Scores under that remark are subtracted, so totals can be negative.
+- Scores under `(lower is better)` are subtracted, so totals can be negative.
+- A heading that may be saying that low scores are better is refused, unless it ends with exactly `(lower is better)` or `(higher is better)`. That's one with "low" and "better" in it, or with better, best, good, wins, worse, worst or bad after its first word. The words "higher is better" don't count.
+- Such words are also refused over the options' names, and in a comment after a last heading that has neither remark.
 - A percentage is always hundredths, so a score of `85%` is 0.85.
 - `<` and `>` are refused, since a region without its edges has no corners.
 - `cost <= 40` is refused as a missing `%`. That goes for any number that stands alone, has no `%`, and is above both 1 and every multiplier on its line.

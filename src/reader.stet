@@ -3,6 +3,7 @@ import big { Integer }
 import csv
 import unicode
 import ./fraction { Fraction }
+import ./heading { may_favor_low }
 import ./preference { name_key }
 import ./scorecard { Option, Preference, Scorecard }
 import ./weights { Weights }
@@ -10,30 +11,31 @@ import ./weights { Weights }
 // `line` is none if no one line is at fault.
 pub data Mistake { line: Int?, message: Text }
 
-data Line { number: Int, text: Str }
+data Line { number: Int, text: Str, comment: Str }
 
 fn Line.mistake(self, message: Str) -> Mistake { Mistake { line: @number, message } }
 
 type Section = scores | agreed | current
 
 // A # only begins a comment if it stands alone, since names such as "#1 Staffing" have one too.
-fn without_comment(line: Str) -> Str {
+fn split_comment(line: Str) -> (Str, Str) {
   for at, byte in line.bytes {
     if byte == '#'
         and (at == 0 or line[at - 1].is_space())
         and (at + 1 == line.size or line[at + 1].is_space()) {
-      return line[..at]
+      return (line[..at], line[at..])
     }
   }
 
-  line
+  (line, "")
 }
 
 // Returns the lines under one heading, without comments or blank lines.
 fn lines_of(file: Str, wanted: Section) -> List<Line> {
   var lines = List<Line>(), section: Section? = none
   for index, whole_line in file.trim_prefix("\u{feff}").lines() {
-    line = Line { number: index + 1, text: without_comment(whole_line) }
+    (content, comment) = split_comment(whole_line)
+    line = Line { number: index + 1, text: content, comment }
     text = unicode.trim(line.text)
     if text.is_empty() { continue }
     if text.starts_with("[") and text.ends_with("]") {
@@ -78,16 +80,21 @@ fn Line.columns(self, separator: csv.Separator) -> List<Column> {
     fail @mistake("expected headings, such as \"agency, speed, cost\"")
   }
 
-  var columns = List<Column>(), taken = Set<Text>()
-  for heading in cells[1..] {
-    (before, remark) = heading.cut_last('(')
-    is_lower_better = remark is some(words) and name_key(words) == "lower is better)"
-    name = if is_lower_better { unicode.trim(before) } else { heading[..] }
-    @reserve_name(name, edit taken)
+  // Words about direction are refused wherever they'd be ignored, since the scores would silently
+  // count the wrong way.
+  if may_favor_low(cells[0]) {
+    fail @mistake("\"{cells[0]}\" is over the names, so say which is better on each criterion")
+  }
 
-    // If a near miss became part of the name, the scores would silently count the wrong way.
-    if name_key(name).contains("low") and name_key(name).contains("better") {
-      fail @mistake("if lower is better, end the heading with exactly \"(lower is better)\"")
+  var columns = List<Column>(), taken = Set<Text>()
+  for cell in cells[1..] {
+    (name, direction) = heading.split_remark(cell)
+    @reserve_name(name, edit taken)
+    if direction is none and may_favor_low(name) {
+      fail @mistake(
+        "if lower is better, end \"{name}\" with exactly \"(lower is better)\", "
+          + "and if not, with \"(higher is better)\""
+      )
     }
 
     // A preference couldn't tell such a name from a number.
@@ -95,7 +102,13 @@ fn Line.columns(self, separator: csv.Separator) -> List<Column> {
       fail @mistake("expected the name of a criterion, not \"{name}\"")
     }
 
-    columns.push(Column { name, is_lower_better })
+    columns.push(Column { name, is_lower_better: direction is some(:lower) })
+  }
+
+  // A # in the last heading, as in "Avg # of days (lower is better)", cuts off its remark.
+  last = cells[cells.size - 1]
+  if heading.split_remark(last).1 is none and may_favor_low("{last} {@comment}") {
+    fail @mistake("\"{@comment}\" is a comment, so it can't say which scores are better")
   }
 
   columns
