@@ -37,6 +37,18 @@ test "reads a table that's pasted from a spreadsheet, and needs no other part" {
   expect card.preferences.is_empty() and card.current is none
 }
 
+test "any name may be quoted, and any row may have a comment" {
+  table_text = each(
+    "agency, speed, \"cost, total\"\n\"Smith, Jones\" , 1, 2",
+    "agency\tspeed\t\"cost, total\"\nSmith, Jones\t1\t2",
+    "agency\tspeed\tcost, total\nSmith, Jones\t1\t2\t# new this year",
+  )
+
+  card = read("[scores]\n{table_text}")
+  expect card.criteria == ["speed", "cost, total"]
+  expect card.options == [Option { name: "Smith, Jones", scores: row_of([1, 2]) }]
+}
+
 fn mistake_in(file: Str) -> Text {
   _ = read(file) catch e { return "{e.line else 0}: {e.message}" }
   "none"
