@@ -49,6 +49,50 @@ test "any name may be quoted, and any row may have a comment" {
   expect card.options == [Option { name: "Smith, Jones", scores: row_of([1, 2]) }]
 }
 
+table Name | words: Str {
+  plain    | "Acme"
+  comma    | "Smith, Jones"
+  quote    | "The \"A\" Team"
+  hash     | "#1 Qualité"
+}
+
+table Blank | text: Str {
+  nothing   | ""
+  spaces    | "  "
+  tab       | "\t"
+}
+
+data Cell { before: Blank, is_quoted: Bool, after: Blank }
+data RowLayout { cells: [Cell; 3], comment_after: Blank? }
+
+fn Cell.written(self, text: Str, has_tabs: Bool) -> Text {
+  needs_quotes = text.has('"') or (text.has(',') and not has_tabs)
+  body = if @is_quoted or needs_quotes { "\"{text.replace("\"", "\"\"")}\"" } else { "{text}" }
+  padded = "{@before.text}{body}{@after.text}"
+  if has_tabs { padded.replace("\t", " ") } else { padded }
+}
+
+fn RowLayout.written(self, texts: [Text], has_tabs: Bool) -> Text {
+  row = List
+    .filled_by(3, at => @cells[at].written(texts[at], has_tabs))
+    .join(if has_tabs { "\t" } else { "," })
+  if @comment_after is some(blank) { "{row} {blank.text}# a \"note,\tin short" } else { row }
+}
+
+test "a table reads the same however it's separated, padded, quoted and commented" (
+  corner: Name?,
+  names: [Name; 3],
+  layouts: [RowLayout; 2],
+  has_tabs: Bool,
+) {
+  criteria: List<Text> = [names[0].words, "{names[1].words} again"]
+  headings = layouts[0].written(["{corner?.words else ""}"] + criteria, has_tabs)
+  row = layouts[1].written([names[2].words, "1", "-2"], has_tabs)
+  card = read("[scores]\n{headings}\n{row}")
+  expect card.criteria == criteria
+  expect card.options == [Option { name: names[2].words, scores: row_of([1, -2]) }]
+}
+
 fn mistake_in(file: Str) -> Text {
   _ = read(file) catch e { return "{e.line else 0}: {e.message}" }
   "none"
