@@ -53,9 +53,17 @@ fn lines_of(file: Str, wanted: Section) -> List<Line> {
 }
 
 fn Line.cells(self, separator: csv.Separator) -> List<Text> {
-  rows = csv.rows(@text.trim_chars(" "), separator) catch e { fail @mistake("{e.kind.message()}") }
+  strict = csv.repair(@text.trim_end(), separator, csv.Leniency { trim_around_quotes: true })
+  rows = csv.rows(strict, separator) catch e { fail @mistake("{e.kind.message()}") }
   [cells] = rows else fail @mistake("expected one row of the table")
   cells.map(cell => copy unicode.trim(cell))
+}
+
+// Tabs separate the headings unless they're only padding around commas.
+fn Line.separator(self) -> csv.Separator {
+  if not @text.has('\t') { return ',' }
+  between_commas = @cells(',') catch _ { return '\t' }
+  if between_commas.size < 2 or between_commas.any(cell => cell.has('\t')) { '\t' } else { ',' }
 }
 
 fn Line.read_number(self, text: Str) -> Fraction {
@@ -118,12 +126,7 @@ data Table { criteria: List<Text>, options: List<Option>, scale: Integer }
 
 fn read_scores(lines: [Line]) -> Table {
   header = lines.first() else fail Mistake { line: none, message: "there are no [scores]" }
-  separator: csv.Separator = if header.text.has('\t') and not header.text.has(',') {
-    '\t'
-  } else {
-    ','
-  }
-
+  separator = header.separator()
   columns = header.columns(separator)
   if lines.size == 1 {
     fail header.mistake("there are no options under these headings")
