@@ -97,3 +97,10 @@ test "a leader that needs unacceptable weights loses at the nearest acceptable o
       ahead  40%   60%   0%  0.4   0.6
     """)
 }
+
+test "two rivals in a list can't be taken for one with a longer name" {
+  top = "Top, 3, 3, 3\nSmith and Jones, "
+  expect report_on(top + "9, 0, 0\nSmith, 1, 1, 1\nJones, 2, 2, 2")
+    .contains("always beats  Smith and Jones\n")
+  expect report_on(top + "0, 0, 0").contains("always beats  \"Smith and Jones\"\n")
+}
