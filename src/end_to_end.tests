@@ -7,7 +7,8 @@ import ./reader
 import ./report
 import ./typed { Number, Typed }
 
-const names: List<Text> = ["Acme", "Bolt", "Crux", "Dart", "Echo"]
+// Some of these have the marks that a list of names is made with.
+const names: List<Text> = ["Acme", "Bolt, Inc.", "Crux and Co", "\"D\" Team", "Echo"]
 
 data Score { is_negative: Bool, size: Number }
 
@@ -38,7 +39,7 @@ fn Draft.written(self) -> Text {
   }
 
   for at, scores in [@first] + @others {
-    file.add("\n{names[at]}")
+    file.add("\n\"{names[at].replace("\"", "\"\"")}\"")
     for score in scores {
       file.add(", {if score.is_negative { "-" } else { "" }}{score.size.written()}")
     }

@@ -19,9 +19,17 @@ pub fn under(report: Str, heading: Str) -> List<Cells> {
   rows
 }
 
-// Takes "a, b and c" apart.
+// Takes "a, b and c" apart. A name in quotes is kept whole, and its own quotes are doubled.
 pub fn names(list: Str) -> Cells {
-  list.replace(" and ", ", ").split_text(", ").map(name => copy name)
+  var marked = ""
+  for at, piece in list.split('"').list() {
+    if at > 0 { marked.add("\"") }
+    marked.add(if at % 2 == 1 { "{piece}" } else { piece.replace(" and ", "|").replace(", ", "|") })
+  }
+
+  marked.split('|').map(name => {
+    if name.starts_with("\"") { name[1..name.size - 1].replace("\"\"", "\"") } else { copy name }
+  })
 }
 
 // It's in its lowest terms, so `==` compares values.

@@ -1,4 +1,5 @@
 import ./helpers { card_of }
+import ./printed
 
 fn report_on(options: Str, agreed: Str = "") -> Text {
   card = card_of(options, agreed)
@@ -103,4 +104,21 @@ test "two rivals in a list can't be taken for one with a longer name" {
   expect report_on(top + "9, 0, 0\nSmith, 1, 1, 1\nJones, 2, 2, 2")
     .contains("always beats  Smith and Jones\n")
   expect report_on(top + "0, 0, 0").contains("always beats  \"Smith and Jones\"\n")
+}
+
+table Piece | text: Str {
+  word      | "Smith"
+  and_word  | "and"
+  comma     | ","
+  quote     | "\""
+  space     | " "
+}
+
+type Name = List<Piece> where 1 <= it.size <= 5
+
+test "a list reads back as the names in it" (drawn: List<Name>) {
+  words = drawn
+    .map(name => copy name.map(piece => piece.text).join("").trim())
+    .filter(word => not word.is_empty())
+  if not words.is_empty() { expect printed.names(listed(words)) == words }
 }
