@@ -28,5 +28,6 @@
 - Options that tie at the current weights are all leaders, and each gets its own shift, which may be zero.
 - If several rivals need equally small shifts, the first in the file is shown.
 - The rival in a shift is ahead of the leader at the "ahead" row, but a third option may be first there.
+- In a list of options, a name that has a comma, a quote or the word "and" is put in quotes, with its own quotes doubled.
 - In the ranking, options with the same total share a place, and stay in the file's order.
 - Corners are listed by the first criterion's weight, highest first, then by the second's, and so on.

@@ -132,7 +132,7 @@ fn Draft.check_standings(self, text: Str) {
     listed.push(row[0])
   }
 
-  expect listed.sorted() == @options()
+  expect listed.sorted() == @options().sorted()
 }
 
 fn Draft.check_corners(self, text: Str, corners: [Triple]) {

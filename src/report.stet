@@ -22,10 +22,17 @@ fn table_or_nobody(rows: [Cells]) -> Text {
 
 fn shares(weights: Weights) -> Cells { weights.shares().map(share => share.as_share()) }
 
+// Puts a name in quotes if it could be taken for a list, or for a name that's in quotes.
+fn as_item(name: Str) -> Text {
+  is_plain = not name.has(',') and not name.has('"') and not unicode.words(name).has("and")
+  if is_plain { name } else { "\"{name.replace("\"", "\"\"")}\"" }
+}
+
 // Joins words as in "a, b and c".
 fn listed(words: [Text]) -> Text {
-  if words.size <= 1 { return words.join("") }
-  "{words[..words.size - 1].join(", ")} and {words[words.size - 1]}"
+  items = words.map(word => as_item(word))
+  if items.size <= 1 { return items.join("") }
+  "{items[..items.size - 1].join(", ")} and {items[items.size - 1]}"
 }
 
 fn names(card: Scorecard, options: [Size]) -> Text {
