@@ -70,3 +70,16 @@ test "with five criteria, no corner is missing or spare" (space: Space) {
   expect (farthest is none) == corners.is_empty()
   if farthest is some(point) { expect is_blend(point, corners) }
 }
+
+// The criteria are c0, c1 and so on.
+fn wide_corners(size: Size, agreed: [Text]) -> List<Weights> {
+  (headings, scores) = (List.filled_by(size, at => ", c{at}").join(""), ", 1".repeat(size))
+  find_corners(reader.read("[scores]\nname{headings}\nAcme{scores}\n[agreed]\n{agreed.join("\n")}"))
+}
+
+// If this takes too long, the cuts went through the 102,960 corners that the ranges alone have.
+test "a range for each of 16 criteria, and then their order, has few corners and is quick" {
+  ranges = List.filled_by(16, at => "2% <= c{at} <= 10%")
+  order = List.filled_by(15, at => "c{at} >= c{at + 1}")
+  expect wide_corners(16, ranges + order).size == 72
+}
