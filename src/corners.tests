@@ -1,3 +1,4 @@
+import random
 import ./helpers { Sketch, card_of, weights_of }
 import ./model
 import ./reader
@@ -82,4 +83,30 @@ test "a range for each of 16 criteria, and then their order, has few corners and
   ranges = List.filled_by(16, at => "2% <= c{at} <= 10%")
   order = List.filled_by(15, at => "c{at} >= c{at + 1}")
   expect wide_corners(16, ranges + order).size == 72
+}
+
+// Ways to narrow 18 criteria down to a few corners.
+type Narrowing = order | ratios | equal_thirds | fixed_weights | high_floors
+
+fn Narrowing.lines(self) -> List<Text> {
+  match self {
+    :order => List.filled_by(17, at => "c{at} >= c{at + 1}")
+    :ratios => List.filled_by(17, at => "c{at} >= 1.05 c{at + 1}")
+    :equal_thirds => List.filled_by(15, at => "c{at} = c{at + 3}")
+    :fixed_weights => List.filled_by(13, at => "c{at} = 5.5%")
+    :high_floors => List.filled_by(18, at => "c{at} >= 5.4%")
+  }
+}
+
+test "few corners are found quickly, in whatever order the lines are written" {
+  narrow = each(Narrowing.all).lines()
+  broad = List.filled_by(18, at => "2% <= c{at} <= 9%")
+  var lines = broad + narrow
+  if each(none, 1, 2) is some(seed) {
+    var rng = random.new(seed)
+    rng.shuffle(edit lines)
+  }
+
+  corners = wide_corners(18, lines)
+  expect corners.size > 0 and corners == wide_corners(18, narrow + broad)
 }
