@@ -6,6 +6,7 @@
 part proofs/corners, proofs/complete, proofs/listed
 
 import big { Integer }
+import ./cut_order { tightest_first }
 import ./fraction { integer }
 import ./region {
   Region, Vector, heights_blend, heights_of_weights, holds_if_acceptable, less_slack,
@@ -289,7 +290,7 @@ pub fn find_corners(card: Scorecard) -> List<Weights> {
   claim are_true_corners(card, result)
   claim hide_nothing(card, result)
 
-  region = Region { size: card.criteria.size, rows: rows_of(card.preferences) }
+  region = Region { size: card.criteria.size, rows: tightest_first(rows_of(card.preferences)) }
   var corners = List.filled_by(region.size, criterion => lone_criterion(region, criterion))
   proof first_corners(region, corners)
   for wall in region.size..region.size + region.rows.size {
