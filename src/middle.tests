@@ -1,5 +1,6 @@
 import ./corners { find_corners }
 import ./helpers { card_of, weights_of }
+import ./reader
 
 fn middle_of(agreed: Str) -> List<Fraction> {
   card = card_of("Acme, 1, 2, 3", agreed)
@@ -18,4 +19,17 @@ test "a long average is rounded" {
 
 test "rounding doesn't leave the acceptable weights" {
   expect middle_of("a = 1/30001\nb = c") == weights_of([1, 15000, 15000]).shares()
+}
+
+test "rounding doesn't choose between two options that mirror each other" {
+  card = reader.read("""
+    [scores]
+    name, a, b, c, d
+    Acme, 9, 1, 5, 5
+    Bolt, 1, 9, 5, 5
+    [agreed]
+    a + b = c
+    1.37 d <= c <= 2.3 d
+    """)
+  expect card.leaders(find_middle(card, find_corners(card))) == [0, 1]
 }
