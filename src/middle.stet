@@ -18,6 +18,8 @@ fn average(corners: [Weights]) -> Weights {
 
 // Equal weights stay equal, so rounding doesn't favor one of two criteria that are treated alike.
 fn readable(weights: Weights) -> Weights {
+  claim result.parts.size == weights.parts.size
+
   if weights.whole.compare(integer(largest_readable_whole)) <= 0 { return weights }
   parts = weights.parts.map(part => {
     part.mul_int(largest_readable_whole).div_rounded(weights.whole, :half_even)
@@ -28,12 +30,22 @@ fn readable(weights: Weights) -> Weights {
   Weights.from_parts(parts) else weights
 }
 
+// Returns acceptable weights at or next to these, with the same options in first place.
+fn simplified(card: Scorecard, exact: Weights) -> Weights {
+  proved require card.accepts(exact)
+  claim card.accepts(result)
+  claim every option in 0..card.options.size {
+    card.is_first(option, result) == card.is_first(option, exact)
+  }
+
+  find_nearest(readable(exact), rows_of(card.preferences))
+}
+
 // Returns acceptable weights at or next to the average of the corners.
 pub fn find_middle(card: Scorecard, corners: [Weights]) -> Weights {
-  proved require any weights: Weights { card.accepts(weights) }
   claim card.accepts(result)
 
-  rounded = readable(average(corners))
-  if rounded.parts.size != card.criteria.size { panic("the corners are another scorecard's") }
-  find_nearest(rounded, rows_of(card.preferences))
+  exact = average(corners)
+  if not card.broken_by(exact).is_empty() { panic("the corners are another scorecard's") }
+  simplified(card, exact)
 }
