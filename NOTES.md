@@ -1,7 +1,7 @@
 # Notes
 
 ## Open questions about the spec
-- **Which weights make the "current leader"?** The spec has the team enter only scores and what they agree on. They may also enter the weights that they use today. If they don't, the average of the corners stands in for those. If its denominator is above 10,000, it's rounded to hundredths of a percent, scaled to add up to one, and moved to the nearest acceptable weights.
+- **Which weights make the "current leader"?** The spec has the team enter only scores and what they agree on. They may also enter the weights that they use today. If they don't, the average of the corners stands in for those. If its denominator is above 10,000, it's rounded to hundredths of a percent, scaled to add up to one, and moved to the nearest acceptable weights, unless that would change who's first. It can still split a tie for a lower place.
 - **What if today's weights break the agreement?** The report names the lines that they break, and still measures the shift from them. Only the agreed preferences can be "contradictory".
 - **How is a shift measured?** As the share of all the weight that changes hands: going from 50/50 to 60/40 moves 10%. The shift has to end at acceptable weights.
 - **Does a tie dethrone the leader?** No, a rival has to be able to get strictly ahead. There's usually no smallest shift that does that, so the report gives the point where they draw level, and a direction in which any further step puts the rival ahead.

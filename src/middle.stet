@@ -16,7 +16,7 @@ fn average(corners: [Weights]) -> Weights {
   in_lowest_terms(sum)
 }
 
-// Equal weights stay equal, so rounding doesn't favor one of two criteria that are treated alike.
+// Rounds each weight by itself, so equal weights stay equal.
 fn readable(weights: Weights) -> Weights {
   claim result.parts.size == weights.parts.size
 
@@ -38,7 +38,8 @@ fn simplified(card: Scorecard, exact: Weights) -> Weights {
     card.is_first(option, result) == card.is_first(option, exact)
   }
 
-  find_nearest(readable(exact), rows_of(card.preferences))
+  near = find_nearest(readable(exact), rows_of(card.preferences))
+  if card.leaders(near) == card.leaders(exact) { near } else { exact }
 }
 
 // Returns acceptable weights at or next to the average of the corners.
