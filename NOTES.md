@@ -6,6 +6,10 @@
 - **How is a shift measured?** As the share of all the weight that changes hands: going from 50/50 to 60/40 moves 10%. The shift has to end at acceptable weights.
 - **Does a tie dethrone the leader?** No, a rival has to be able to get strictly ahead. There's usually no smallest shift that does that, so the report gives the point where they draw level, and a direction in which any further step puts the rival ahead.
 - **Is a high score for cost good or bad?** Higher is better for every criterion, unless its heading says `(lower is better)`. Scores aren't rescaled, since that would change what the weights mean.
+- **Should the report say which way each criterion counts?** It doesn't. Common ways of saying that low is good are refused (see below), but a heading such as `cost (ascending)`, or just `cost` over prices, counts higher as better with no warning.
+- **Should a column be allowed to mix `85%` and `70`?** It is, and they're 0.85 and 70, so one forgotten `%` can change the winner. It could be refused.
+- **Is `20%-30%` a range?** No, it's a subtraction. So `cost = 20%-30%` is called contradictory, and `cost >= 20%-30%` allows everything. It could be refused, with a pointer to `20% <= cost <= 30%`.
+- **Should a line that allows every weighting get a warning?** It gets none. The check for a missing `%` (see below) lets `cost <= 3 * speed + 2` and `cost <= 1` through.
 
 ## Rules that must always hold
 1. Every possible winner comes with weights that we'd accept, that add up to exactly one, and that put it first.

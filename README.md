@@ -30,7 +30,7 @@ This is [examples/agencies.txt](examples/agencies.txt):
     cost = 25%
     quality = 60%
 
-- **[scores]** has a row of headings, and a row for each option, separated by commas or by tabs. Put a name in quotes if it has a comma. Higher is better, unless a heading ends with `(lower is better)`. A heading may also end with `(higher is better)`. Scores are used as they are, so put them all on one scale.
+- **[scores]** has a row of headings, and a row for each option, separated by commas or by tabs. Put a name in quotes if it has a comma. Higher is better, unless a heading ends with `(lower is better)`. If a heading's words leave that in doubt, you're asked to end it with that or with `(higher is better)`. Scores are used as they are, so put them all on one scale.
 - **[agreed]** is optional. Each line compares sums of weights with `>=`, `<=` or `=`, as in `speed + cost <= 60%` or `quality >= cost + 5%`. Weights are never negative, and add up to 100%.
 - **[current]** is optional, and has the weights in use today, as percentages or as proportions such as 1, 2 and 4. Without it, weights in the middle of the acceptable ones are used.
 - A number may look like `7`, `0.25`, `1/3` or `12.5%`. A `#` that stands alone begins a comment.
@@ -82,10 +82,10 @@ The proofs start from the scorecard once it has been read into numbers, and end 
 - Options are ranked exactly when some weights are acceptable. Otherwise at least one group of the scorecard's own lines is named. Each group can't all hold, but could without any one of its lines. No line is in two groups, and the lines that are in none can all hold.
 - One option is said to always beat another exactly when it does under every acceptable weighting.
 - At the reported shift a rival has caught up, there are acceptable weights that put it ahead, and no smaller acceptable shift puts anyone ahead. Any rival that's earlier in the file needs a larger shift, or can't get ahead at all. A leader that's called safe is first under every acceptable weighting.
-- The weights that stand in for missing current ones are acceptable.
+- The weights that stand in for missing current ones are acceptable, and rounding them doesn't change who's first.
 
 **Only tested:**
-- Reading the scorecard. Generated preferences, with chains, every comparison, subtraction and lone numbers, are compared with what their words mean.
+- Reading the scorecard. Generated preferences, with chains, every comparison, subtraction and lone numbers, are compared with what their words mean. So are generated headings that say which scores are better, and tables in generated layouts.
 - Writing the report: its words, its digits, which value goes in which cell, and a shift's row of changes. Generated scorecards of three criteria and up to five options are typed out, and their reports are read back and checked against the typed words.
 - That the program finishes without a panic, which includes that the solver's evidence always passes.
 - That a winner's lead is its widest, that no rival could be left out of those that rule an option out, and that the stand-in weights are in the middle.
@@ -93,4 +93,6 @@ The proofs start from the scorecard once it has been read into numbers, and end 
 
 ## Size
 
-There's no fixed limit. A scorecard of 20 options and 6 criteria takes a few hundredths of a second, and 1,000 options with 8 criteria take about 20 seconds. Every corner is listed, and their number can grow very fast: a floor and a ceiling on each of 12 criteria can make 5,544, and on each of 16 can make 102,960, which takes about 45 seconds and 300 MB.
+There's no fixed limit. A scorecard of 20 options and 6 criteria takes a few hundredths of a second, and 1,000 options with 8 criteria take 20 to 30 seconds. Every corner is listed, and their number can grow very fast: a floor and a ceiling on each of 12 criteria can make 5,544, and on each of 16 can make 102,960, which takes about 45 seconds and 300 MB.
+
+With more than about 15 criteria, even a few corners can be slow to find. A ceiling of 6% on each of 18 criteria leaves just 306, but takes about three minutes.
