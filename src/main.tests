@@ -77,3 +77,37 @@ test "the scorecard in the help is a good one" with scenarios {
     expect run_command("", input: input).stdout.contains("Smallest shift that dethrones Bolt")
   })
 }
+
+const two_agencies = "[scores]\nagency, speed, cost, quality\nAlder, 9, 5, 4\nBirch, 3, 7, 8\n"
+
+test "refuses a range that's written with a minus sign" with scenarios {
+  (agreed, line) = each(
+    ("cost = 20%-30%", 6),
+    ("cost >= 20%-30%", 6),
+    ("cost = 20-30%", 6),
+    ("speed >= 10%\ncost >= 0.2 - 0.3", 7),
+  )
+
+  with_tool(() => {
+    expect run_command("", input: "{two_agencies}[agreed]\n{agreed}\n") == refused(
+      "line {line}: a number minus a number looks like a range, "
+        + "so write it in the form \"20% <= cost <= 30%\""
+    )
+  })
+}
+
+test "other subtractions, and a line that allows every weighting, are read" with scenarios {
+  agreed = "cost <= 50% - 2 * speed\nspeed * 2 - 60% >= cost\ncost <= 1"
+  stdout = """
+    The preferences are contradictory, so nothing was ranked.
+
+    No weights that add up to 100% meet these lines together:
+      line 6:  cost <= 50% - 2 * speed
+      line 7:  speed * 2 - 60% >= cost
+
+    """
+  with_tool(() => {
+    expect run_command("", input: "{two_agencies}[agreed]\n{agreed}\n")
+      == CommandResult { exit_code: 1, stdout }
+  })
+}
