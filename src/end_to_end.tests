@@ -24,7 +24,7 @@ data Draft {
 
 fn Draft.agreed(self) -> List<Typed> {
   @lines
-    .filter(line => not line.lacks_percent_sign())
+    .filter(line => not line.has_slip())
     .map(line => if @common_ground is some(start) { line.met_by(start.triple()) } else { line })
 }
 

@@ -43,11 +43,12 @@ test "a name may have spaces, hyphens, digits and accents" {
 
 test "a typed preference means what its words do" (line: Typed) {
   rows = parse(line.written(), typed.criteria) catch e {
-    expect line.lacks_percent_sign() and e.message.contains("did you mean")
+    expect line.has_slip()
+    expect e.message.contains(if line.has_range() { "looks like a range" } else { "did you mean" })
     return
   }
 
-  expect not line.lacks_percent_sign()
+  expect not line.has_slip()
   for a in 0..=12 {
     for b in 0..=12 - a {
       point = [a, b, 12 - a - b]

@@ -93,6 +93,8 @@ pub data Typed { start: Side, link: Link, more: List<Link>, look: Look } where m
 
 fn Typed.links(self) -> List<Link> { [@link] + @more }
 
+fn Typed.sides(self) -> List<Side> { [@start] + @links().map(link => link.side) }
+
 pub fn Typed.written(self) -> Text {
   gap = if @look is :tight { "" } else { " " }
   var text = @start.written(gap)
@@ -139,7 +141,7 @@ pub fn Typed.rows(self) -> List<Triple> {
 
 // A number stands alone, has no %, and is above both 1 and every multiplier on the line.
 pub fn Typed.lacks_percent_sign(self) -> Bool {
-  terms = (@start.terms() + @links().flat_map(link => link.side.terms())).map(each => each.term)
+  terms = @sides().flat_map(side => side.terms()).map(each => each.term)
   multipliers =
     terms.map(term => if term is :multiple(number, _, _) { number.units() } else { unit })
   terms.any(term => {
@@ -148,3 +150,17 @@ pub fn Typed.lacks_percent_sign(self) -> Bool {
       and multipliers.all(multiplier => number.units() > multiplier)
   })
 }
+
+// A number that stands alone is followed by a minus sign and another that stands alone.
+pub fn Typed.has_range(self) -> Bool {
+  for side in @sides() {
+    terms = side.terms()
+    for at, next in side.rest {
+      if terms[at].term is :lone(_) and next.is_subtracted and next.term is :lone(_) { return true }
+    }
+  }
+
+  false
+}
+
+pub fn Typed.has_slip(self) -> Bool { @has_range() or @lacks_percent_sign() }
