@@ -8,7 +8,6 @@
 - **Is a high score for cost good or bad?** Higher is better for every criterion, unless its heading says `(lower is better)`. Scores aren't rescaled, since that would change what the weights mean.
 - **Should the report say which way each criterion counts?** It doesn't. Common ways of saying that low is good are refused (see below), but a heading such as `cost (ascending)`, or just `cost` over prices, counts higher as better with no warning.
 - **Should a column be allowed to mix `85%` and `70`?** It is, and they're 0.85 and 70, so one forgotten `%` can change the winner. It could be refused.
-- **Is `20%-30%` a range?** No, it's a subtraction. So `cost = 20%-30%` is called contradictory, and `cost >= 20%-30%` allows everything. It could be refused, with a pointer to `20% <= cost <= 30%`.
 - **Should a line that allows every weighting get a warning?** It gets none. The check for a missing `%` (see below) lets `cost <= 3 * speed + 2` and `cost <= 1` through.
 
 ## Rules that must always hold
@@ -26,6 +25,7 @@
 - Such words are also refused over the options' names, and in a comment after a last heading that has neither remark.
 - A percentage is always hundredths, so a score of `85%` is 0.85.
 - `<` and `>` are refused, since a region without its edges has no corners.
+- A number that stands alone, a minus sign and another number that stands alone are refused as a range, as in `cost = 20%-30%`. If the line also lacks a `%`, it's the range that's named.
 - `cost <= 40` is refused as a missing `%`. That goes for any number that stands alone, has no `%`, and is above both 1 and every multiplier on its line.
 - Every criterion needs a weight in [current]. If any has a `%`, they have to add up to exactly 100%.
 - Separate contradictions are all named in one run, and no line is named twice. So where two share a line, mending one may uncover the other.

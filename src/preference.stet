@@ -15,11 +15,14 @@ type Comparison = at_least | at_most | equal
 // the same as that multiple of every weight.
 type Sum = List<Fraction>
 
+data Term { sum: Sum, is_lone_number: Bool = false }
+
 type Parser {
   scanner: scan.Scanner,
   criteria: [Text],
   largest_multiplier: Fraction,
   lone_numbers: List<(Str, Fraction)> = [],
+  has_range: Bool = false,
 }
 
 const number_characters = ascii_set("0123456789./%")
@@ -63,7 +66,7 @@ fn Parser.number(edit self) -> (Str, Fraction)? {
 fn Parser.eat_times(edit self) -> Bool { @scanner.eat_token("*") or @scanner.eat_token("×") }
 
 // Reads "speed", "2 * speed", "2 speed", "speed * 2" or "20%".
-fn Parser.term(edit self) -> Sum {
+fn Parser.term(edit self) -> Term {
   if @criterion() is some(criterion) {
     if not @eat_times() { return @multiple(Fraction.whole(1), criterion) }
     (_, multiplier) = @number() else fail @expected("a number")
@@ -75,24 +78,27 @@ fn Parser.term(edit self) -> Sum {
   if @criterion() is some(criterion) { return @multiple(number, criterion) }
   if has_times { fail @expected_criterion() }
   @lone_numbers.push((text, number))
-  List.filled(@criteria.size, number)
+  Term { sum: List.filled(@criteria.size, number), is_lone_number: true }
 }
 
-fn Parser.multiple(edit self, multiplier: Fraction, criterion: Size) -> Sum {
+fn Parser.multiple(edit self, multiplier: Fraction, criterion: Size) -> Term {
   if multiplier.sub(@largest_multiplier).sign() > 0 { @largest_multiplier = multiplier }
   var sum = List.filled(@criteria.size, Fraction.whole(0))
   sum[criterion] = multiplier
-  sum
+  Term { sum }
 }
 
 fn Parser.sum(edit self) -> Sum {
   var sum = List.filled(@criteria.size, Fraction.whole(0))
-  var is_subtracted = @scanner.eat_token("-")
+  var is_subtracted = @scanner.eat_token("-"), follows_lone_number = false
   loop {
-    for at, number in @term() {
+    term = @term()
+    for at, number in term.sum {
       sum[at] = if is_subtracted { sum[at].sub(number) } else { sum[at].add(number) }
     }
 
+    if follows_lone_number and is_subtracted and term.is_lone_number { @has_range = true }
+    follows_lone_number = term.is_lone_number
     is_subtracted = @scanner.eat_token("-")
     if not is_subtracted and not @scanner.eat_token("+") { return sum }
   }
@@ -109,6 +115,16 @@ fn Parser.comparison(edit self) -> Comparison {
   }
 
   fail @expected(">=, <= or =")
+}
+
+// This waits for the end of the line, since in "50% - 2 sped" the mistake is the name.
+fn Parser.check_no_range(self) {
+  if @has_range {
+    fail Unreadable {
+      message: "a number minus a number looks like a range, "
+        + "so write it in the form \"20% <= cost <= 30%\"",
+    }
+  }
 }
 
 // "cost <= 40" would quietly allow every weighting, when it almost surely means 40%.
@@ -137,6 +153,7 @@ pub fn parse(text: Str, criteria: [Text]) -> List<Row> {
     left = right
   }
 
+  parser.check_no_range()
   parser.check_percent_signs()
   rows
 }

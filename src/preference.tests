@@ -69,6 +69,7 @@ test "says what's wrong, and where" {
   expect problem_with("cost") == "expected >=, <= or = at the end of the line"
   expect problem_with("cost >= speed quality") == "expected >=, <= or = at \"quality\""
   expect problem_with("cost * speed >= 0") == "expected a number at \"speed >= 0\""
+  expect problem_with("cost <= 50% - 2 sped") == "expected >=, <= or = at \"sped\""
   expect problem_with("cost >= 1/0") == "\"1/0\" isn't a number"
   expect problem_with("cost <= 40") == "the weights add up to 1, so did you mean 40%?"
   expect problem_with("cost > speed").starts_with("use >= or <=")
