@@ -111,3 +111,11 @@ test "other subtractions, and a line that allows every weighting, are read" with
       == CommandResult { exit_code: 1, stdout }
   })
 }
+
+test "a large multiplier doesn't hide a stray number" with scenarios {
+  agreed = each("quality = 2-3 * speed", "cost <= 3 * speed + 2", "3 * cost <= 2")
+  with_tool(() => {
+    expect run_command("", input: "{two_agencies}[agreed]\n{agreed}\n")
+      == refused("line 6: the weights add up to 1, so did you mean 2%?")
+  })
+}
