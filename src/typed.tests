@@ -139,16 +139,11 @@ pub fn Typed.rows(self) -> List<Triple> {
   List.filled_by(a.size, at => model.reduced([a[at], b[at], c[at]]))
 }
 
-// A number stands alone, has no %, and is above both 1 and every multiplier on the line.
+// A number stands alone, has no %, and is above 1.
 pub fn Typed.lacks_percent_sign(self) -> Bool {
-  terms = @sides().flat_map(side => side.terms()).map(each => each.term)
-  multipliers =
-    terms.map(term => if term is :multiple(number, _, _) { number.units() } else { unit })
-  terms.any(term => {
-    term is :lone(number)
-      and number is not :percent(_)
-      and multipliers.all(multiplier => number.units() > multiplier)
-  })
+  @sides()
+    .flat_map(side => side.terms())
+    .any(each => each.term is :lone(number) and number is not :percent(_) and number.units() > unit)
 }
 
 // A number that stands alone is followed by a minus sign and another that stands alone.
