@@ -8,7 +8,6 @@
 - **Is a high score for cost good or bad?** Higher is better for every criterion, unless its heading says `(lower is better)`. Scores aren't rescaled, since that would change what the weights mean.
 - **Should the report say which way each criterion counts?** It doesn't. Common ways of saying that low is good are refused (see below), but a heading such as `cost (ascending)`, or just `cost` over prices, counts higher as better with no warning.
 - **Should a column be allowed to mix `85%` and `70`?** It is, and they're 0.85 and 70, so one forgotten `%` can change the winner. It could be refused.
-- **Should a line that allows every weighting get a warning?** It gets none. The check for a missing `%` (see below) lets `cost <= 3 * speed + 2` and `cost <= 1` through.
 
 ## Rules that must always hold
 1. Every possible winner comes with weights that we'd accept, that add up to exactly one, and that put it first.
@@ -26,7 +25,8 @@
 - A percentage is always hundredths, so a score of `85%` is 0.85.
 - `<` and `>` are refused, since a region without its edges has no corners.
 - A number that stands alone, a minus sign and another number that stands alone are refused as a range, as in `cost = 20%-30%`. If the line also lacks a `%`, it's the range that's named.
-- `cost <= 40` is refused as a missing `%`. That goes for any number that stands alone, has no `%`, and is above both 1 and every multiplier on its line.
+- `cost <= 40` is refused as a missing `%`. That goes for any number that stands alone, has no `%`, and is above 1, whatever the multipliers on its line. So `3 * cost <= 2` has to be written as `cost <= 2/3`.
+- A line that merely allows every weighting, such as `cost <= 1`, gets no warning.
 - Every criterion needs a weight in [current]. If any has a `%`, they have to add up to exactly 100%.
 - Separate contradictions are all named in one run, and no line is named twice. So where two share a line, mending one may uncover the other.
 - Options that tie at the current weights are all leaders, and each gets its own shift, which may be zero.

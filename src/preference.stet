@@ -20,7 +20,6 @@ data Term { sum: Sum, is_lone_number: Bool = false }
 type Parser {
   scanner: scan.Scanner,
   criteria: [Text],
-  largest_multiplier: Fraction,
   lone_numbers: List<(Str, Fraction)> = [],
   has_range: Bool = false,
 }
@@ -81,8 +80,7 @@ fn Parser.term(edit self) -> Term {
   Term { sum: List.filled(@criteria.size, number), is_lone_number: true }
 }
 
-fn Parser.multiple(edit self, multiplier: Fraction, criterion: Size) -> Term {
-  if multiplier.sub(@largest_multiplier).sign() > 0 { @largest_multiplier = multiplier }
+fn Parser.multiple(self, multiplier: Fraction, criterion: Size) -> Term {
   var sum = List.filled(@criteria.size, Fraction.whole(0))
   sum[criterion] = multiplier
   Term { sum }
@@ -130,7 +128,7 @@ fn Parser.check_no_range(self) {
 // "cost <= 40" would quietly allow every weighting, when it almost surely means 40%.
 fn Parser.check_percent_signs(self) {
   for (text, number) in @lone_numbers {
-    if not text.ends_with("%") and number.sub(@largest_multiplier).sign() > 0 {
+    if not text.ends_with("%") and number.sub(Fraction.whole(1)).sign() > 0 {
       fail Unreadable { message: "the weights add up to 1, so did you mean {text}%?" }
     }
   }
@@ -143,7 +141,7 @@ fn surplus(larger: Sum, smaller: Sum) -> Row {
 // Returns rows whose weighted totals are all zero or more exactly when the preference holds.
 pub fn parse(text: Str, criteria: [Text]) -> List<Row> {
   key = name_key(text)
-  var parser = Parser { scanner: scan.new(key), criteria, largest_multiplier: Fraction.whole(1) }
+  var parser = Parser { scanner: scan.new(key), criteria }
   var rows = List<Row>(), left = parser.sum()
   while rows.is_empty() or parser.scanner.skip_to_token() is not none {
     comparison = parser.comparison()

@@ -27,7 +27,8 @@ test "the ways to say that quality counts at least twice as much as speed" {
 test "a number that stands alone is a share of all the weight" {
   expect parse(each("cost >= 20%", "cost >= 0.2", "cost >= 1/5"), usual) == [row_of([-1, 4, -1])]
   expect parse("quality >= speed + 10%", usual) == [row_of([-11, -1, 9])]
-  expect parse("10 speed + 5 cost <= 7", usual) == [row_of([-3, 2, 7])]
+  expect parse("10 speed + 5 cost <= 700%", usual) == [row_of([-3, 2, 7])]
+  expect parse(each("cost <= 2/3", "3 * cost <= 200%"), usual) == [row_of([2, -1, 2])]
 }
 
 test "an equality and a chain each give two rows" {
@@ -72,6 +73,7 @@ test "says what's wrong, and where" {
   expect problem_with("cost <= 50% - 2 sped") == "expected >=, <= or = at \"sped\""
   expect problem_with("cost >= 1/0") == "\"1/0\" isn't a number"
   expect problem_with("cost <= 40") == "the weights add up to 1, so did you mean 40%?"
+  expect problem_with("10 speed + 5 cost <= 7") == "the weights add up to 1, so did you mean 7%?"
   expect problem_with("cost > speed").starts_with("use >= or <=")
 }
 
