@@ -119,3 +119,12 @@ test "a large multiplier doesn't hide a stray number" with scenarios {
       == refused("line 6: the weights add up to 1, so did you mean 2%?")
   })
 }
+
+test "refuses a column in which a % was forgotten" with scenarios {
+  input = "[scores]\nagency, fill rate, retention\nAlder, 80%, 91%\nBirch, 60%, 70\n"
+  with_tool(() => {
+    expect run_command("", input: input) == refused(
+      "line 4: \"retention\" has both 91% and 70, so give all of its scores a %, or none"
+    )
+  })
+}
