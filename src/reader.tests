@@ -225,3 +225,44 @@ test "headings that don't speak against high scores need no remark" {
   at = each(0, 1, 2)
   expect not counts_against(headings_with(heading, at), at)
 }
+
+table Amount | digits: Str | is_zero: Bool {
+  zero       | "0"         | true
+  long_zero  | "-0.00"     | true
+  ratio_zero | "0/3"       | true
+  whole      | "70"        | false
+  decimal    | "0.05"      | false
+  negative   | "-1/3"      | false
+}
+
+data Score { amount: Amount, has_percent: Bool }
+type ScoreRows = List<[Score; 2]> where 1 <= it.size <= 5
+
+fn Score.written(self) -> Text { "{@amount.digits}{if @has_percent { "%" } else { "" }}" }
+
+// Some score has a % and some other doesn't, leaving zeros aside.
+fn is_mixed(rows: [[Score; 2]], column: Int) -> Bool {
+  scores = rows.map(row => row[column]).filter(score => not score.amount.is_zero)
+  scores.any(score => score.has_percent) and scores.any(score => not score.has_percent)
+}
+
+test "a table is refused at the first row that mixes % into a column, and only then" (
+  rows: ScoreRows,
+) {
+  criteria = ["retention", "churn"]
+  var file = "[scores]\nagency, retention, churn (lower is better)"
+  for at, row in rows {
+    file.add("\noption {at}, {row[0].written()}, {row[1].written()}")
+  }
+
+  for count in 1..=rows.size {
+    for column, name in criteria {
+      if is_mixed(rows[..count], column) {
+        expect mistake_in(file).starts_with("{count + 2}: \"{name}\" has both ")
+        return
+      }
+    }
+  }
+
+  expect mistake_in(file) == "none"
+}
