@@ -7,7 +7,6 @@
 - **Does a tie dethrone the leader?** No, a rival has to be able to get strictly ahead. There's usually no smallest shift that does that, so the report gives the point where they draw level, and a direction in which any further step puts the rival ahead.
 - **Is a high score for cost good or bad?** Higher is better for every criterion, unless its heading says `(lower is better)`. Scores aren't rescaled, since that would change what the weights mean.
 - **Should the report say which way each criterion counts?** It doesn't. Common ways of saying that low is good are refused (see below), but a heading such as `cost (ascending)`, or just `cost` over prices, counts higher as better with no warning.
-- **Should a column be allowed to mix `85%` and `70`?** It is, and they're 0.85 and 70, so one forgotten `%` can change the winner. It could be refused.
 
 ## Rules that must always hold
 1. Every possible winner comes with weights that we'd accept, that add up to exactly one, and that put it first.
@@ -23,6 +22,7 @@
 - A heading that may be saying that low scores are better is refused, unless it ends with exactly `(lower is better)` or `(higher is better)`. That's one with "low" and "better" in it, or with better, best, good, wins, worse, worst or bad after its first word. The words "higher is better" don't count.
 - Such words are also refused over the options' names, and in a comment after a last heading that has neither remark.
 - A percentage is always hundredths, so a score of `85%` is 0.85.
+- In one column of [scores], every score has a `%` or none has. A zero may be written either way, and settles nothing. The refusal names the criterion, and the first line that differs from the column's first score that isn't zero. Different columns may differ.
 - `<` and `>` are refused, since a region without its edges has no corners.
 - A number that stands alone, a minus sign and another number that stands alone are refused as a range, as in `cost = 20%-30%`. If the line also lacks a `%`, it's the range that's named.
 - `cost <= 40` is refused as a missing `%`. That goes for any number that stands alone, has no `%`, and is above 1, whatever the multipliers on its line. So `3 * cost <= 2` has to be written as `cost <= 2/3`.

@@ -16,6 +16,7 @@ data Draft {
   first: [Score; 3],
   others: List<[Score; 3]>,
   is_lower_better: [Bool; 3],
+  has_percent: [Bool; 3],
   lines: List<Typed>,
   // Unrelated lines seldom agree, so they may be bent to allow these weights.
   common_ground: Start?,
@@ -40,8 +41,9 @@ fn Draft.written(self) -> Text {
 
   for at, scores in [@first] + @others {
     file.add("\n\"{names[at].replace("\"", "\"\"")}\"")
-    for score in scores {
-      file.add(", {if score.is_negative { "-" } else { "" }}{score.size.written()}")
+    for column, score in scores {
+      sign = if score.is_negative { "-" } else { "" }
+      file.add(", {sign}{score.size.written_as_score(@has_percent[column])}")
     }
   }
 

@@ -122,6 +122,16 @@ fn Line.columns(self, separator: csv.Separator) -> List<Column> {
   columns
 }
 
+// A forgotten % would make a score a hundred times too large. `first` is the column's first score
+// that isn't zero, as it was typed.
+fn Line.check_percent_sign(self, criterion: Str, first: Str, score: Str) {
+  if score.ends_with("%") != first.ends_with("%") {
+    fail @mistake(
+      "\"{criterion}\" has both {first} and {score}, so give all of its scores a %, or none"
+    )
+  }
+}
+
 data Table { criteria: List<Text>, options: List<Option>, scale: Integer }
 
 fn read_scores(lines: [Line]) -> Table {
@@ -133,6 +143,7 @@ fn read_scores(lines: [Line]) -> Table {
   }
 
   var entries = List<(Text, List<Fraction>)>(), taken = Set<Text>()
+  var first_nonzero = Map<Size, Text>()  // By column.
   for line in lines[1..] {
     cells = line.cells(separator)
     if cells.size != columns.size + 1 {
@@ -142,7 +153,12 @@ fn read_scores(lines: [Line]) -> Table {
     line.reserve_name(cells[0], edit taken)
     var scores = List<Fraction>()
     for at, column in columns {
-      score = line.read_number(cells[at + 1])
+      cell = cells[at + 1]
+      score = line.read_number(cell)
+      if score.sign() != 0 {
+        line.check_percent_sign(column.name, first_nonzero.get_or_insert(at, cell), cell)
+      }
+
       scores.push(if column.is_lower_better { score.neg() } else { score })
     }
 

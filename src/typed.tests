@@ -34,6 +34,12 @@ pub fn Number.units(self) -> Int {
   }
 }
 
+// Writes the same value with or without a %, as its column needs. A zero stays as it was drawn.
+pub fn Number.written_as_score(self, has_percent: Bool) -> Text {
+  if @units() == 0 or (self is :percent(_)) == has_percent { return @written() }
+  if has_percent { "{100 * @units()}/{unit}%" } else { "{@units()}/{unit}" }
+}
+
 type Form = star | cross | side_by_side | number_last
 type Term = weight(Criterion) | multiple(Number, Criterion, Form) | lone(Number)
 
