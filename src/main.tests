@@ -128,3 +128,11 @@ test "refuses a column in which a % was forgotten" with scenarios {
     )
   })
 }
+
+test "refuses a row that was commented out without a space" with scenarios {
+  input = "[scores]\nagency, speed, cost\nAlder, 9, 5\n#Birch, 9, 9\n"
+  with_tool(() => {
+    expect run_command("", input: input)
+      == refused("line 4: put a space after the # for a comment, or put the name in quotes")
+  })
+}
