@@ -266,3 +266,31 @@ test "a table is refused at the first row that mixes % into a column, and only t
 
   expect mistake_in(file) == "none"
 }
+
+test "a row with a # in front is never an option: it's a comment, or it's refused" (
+  indent: Blank,
+  is_doubled: Bool,
+  gap: Blank,
+  name: Name,
+  layout: RowLayout,
+  has_tabs: Bool,
+  at: Place,
+) {
+  var rows: List<Text> = ["agency,speed,cost", "Alder,9,5", "Cedar,5,9"]
+  if has_tabs { rows = rows.map(row => row.replace(",", "\t")) }
+  after = gap.text + layout.written([name.words, "9", "9"], has_tabs)
+  rows.insert(at + 1, "{indent.text}{if is_doubled { "##" } else { "#" }}{after}")
+
+  file = "[scores]\n{rows.join("\n")}"
+  if not is_doubled and after[0].is_space() {
+    expect read(file).options.map(option => option.name) == ["Alder", "Cedar"]
+  } else {
+    expect mistake_in(file).starts_with("{at + 3}: put a space after the #")
+  }
+}
+
+test "a # may begin the headings or a name in quotes, and may come later in any name" {
+  card = read("[scores]\n#agency, #hires\n \"#1 Staffing\", 1\nC# Talent, 2\nTeam #2, 3")
+  expect card.criteria == ["#hires"]
+  expect card.options.map(option => option.name) == ["#1 Staffing", "C# Talent", "Team #2"]
+}
