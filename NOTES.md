@@ -18,6 +18,7 @@
 
 ## Other rules that a user would notice
 - Names are compared without regard to case or spacing. Two options or two criteria can't share a name, and a criterion's name needs a letter.
+- An option's row that begins with a `#` that doesn't stand alone is refused, even if it's indented. The row of headings may begin with one.
 - Scores under `(lower is better)` are subtracted, so totals can be negative.
 - A heading that may be saying that low scores are better is refused, unless it ends with exactly `(lower is better)` or `(higher is better)`. That's one with "low" and "better" in it, or with better, best, good, wins, worse, worst or bad after its first word. The words "higher is better" don't count.
 - Such words are also refused over the options' names, and in a comment after a last heading that has neither remark.

@@ -145,6 +145,11 @@ fn read_scores(lines: [Line]) -> Table {
   var entries = List<(Text, List<Fraction>)>(), taken = Set<Text>()
   var first_nonzero = Map<Size, Text>()  // By column.
   for line in lines[1..] {
+    // This may be a row that was commented out, or a name such as "#1 Staffing".
+    if unicode.trim(line.text).starts_with("#") {
+      fail line.mistake("put a space after the # for a comment, or put the name in quotes")
+    }
+
     cells = line.cells(separator)
     if cells.size != columns.size + 1 {
       fail line.mistake("expected a name and {columns.size.with_noun("score", "scores")}")

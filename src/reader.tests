@@ -9,7 +9,7 @@ const every_part = """
   [ Scores ]
   agency, speed, cost (Lower is better)
   "Smith, Jones", 1.5, 2
-  #1 Staffing,    1/3, -4
+  "#1 Staffing",  1/3, -4
 
   [current]
   Cost = 3
@@ -87,7 +87,9 @@ test "a table reads the same however it's separated, padded, quoted and commente
 ) {
   criteria: List<Text> = [names[0].words, "{names[1].words} again"]
   headings = layouts[0].written(["{corner?.words else ""}"] + criteria, has_tabs)
-  row = layouts[1].written([names[2].words, "1", "-2"], has_tabs)
+  var row_layout = copy layouts[1]
+  if names[2] is :hash { row_layout.cells[0].is_quoted = true }
+  row = row_layout.written([names[2].words, "1", "-2"], has_tabs)
   card = read("[scores]\n{headings}\n{row}")
   expect card.criteria == criteria
   expect card.options == [Option { name: names[2].words, scores: row_of([1, -2]) }]
