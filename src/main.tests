@@ -136,3 +136,118 @@ test "refuses a row that was commented out without a space" with scenarios {
       == refused("line 4: put a space after the # for a comment, or put the name in quotes")
   })
 }
+
+test "says which way each criterion counts" with scenarios {
+  input = """
+    [scores]
+    agency, cost (ascending), days (lower is better), Follow-up (higher is better)
+    Alder, 9, 2, 7
+    Birch, 3, 4, 7
+    [current]
+    cost (ascending) = 50%
+    days = 25%
+    Follow-up = 25%
+    """
+  stdout = """
+    Would other weights change it? No.
+    Alder leads at the current weights.
+
+    How the scores count
+      cost (ascending)  higher is better
+      days              lower is better
+      Follow-up         higher is better
+
+    Current weights
+      cost (ascending)  days  Follow-up
+      50%               25%   25%
+
+    Ranking at the current weights
+      1.  Alder  5.75
+      2.  Birch  2.25
+
+    No shift dethrones Alder
+      No acceptable weights put anyone ahead of it, though Birch can tie.
+
+    Who can win
+                               cost (ascending)  days  Follow-up
+      Alder  wins at           100%              0%    0%
+      Birch  at best ties, at  0%                0%    100%
+
+    Who is ruled out
+      Nobody.
+
+    Who always beats whom
+      Alder  beats or ties  Birch
+
+    The acceptable weights have 3 corners
+      cost (ascending)  days  Follow-up  first there
+      100%              0%    0%         Alder
+      0%                100%  0%         Alder
+      0%                0%    100%       Alder and Birch
+
+    """
+  with_tool(() => {
+    expect run_command("", input: input) == CommandResult { stdout }
+  })
+}
+
+test "reads a quoted #, a comment, and zeros with or without a %" with scenarios {
+  input = """
+    [scores]
+    agency, retention, fill
+    "#1 Staffing", 0, 0.9
+    # Birch, 99, 99
+    Cedar, 80%, 0.5
+    Dover, 40%, 0%
+    [current]
+    retention = 1
+    fill = 1
+    """
+  stdout = """
+    Would other weights change it? Yes.
+    Cedar leads at the current weights.
+
+    How the scores count
+      retention  higher is better
+      fill       higher is better
+
+    Current weights
+      retention  fill
+      50%        50%
+
+    Ranking at the current weights
+      1.  Cedar        0.65
+      2.  #1 Staffing  0.45
+      3.  Dover        0.2
+
+    Smallest shift that dethrones Cedar
+      Move 1/6 (~16.67%) of the weight, and #1 Staffing draws level.
+      Any further step toward the last row puts it ahead of Cedar.
+
+             retention        fill            Cedar  #1 Staffing
+      now    50%              50%             0.65   0.45
+      shift  -1/6 (~-16.67%)  +1/6 (~16.67%)
+      level  1/3 (~33.33%)    2/3 (~66.67%)   0.6    0.6
+      ahead  0%               100%            0.5    0.9
+
+    Who can win
+                            retention       fill
+      #1 Staffing  wins at  0%              100%
+      Cedar        wins at  9/13 (~69.23%)  4/13 (~30.77%)
+
+    Who is ruled out
+      Dover  always trails Cedar
+
+    Who always beats whom
+      Cedar  always beats  Dover
+
+    The acceptable weights have 2 corners
+      retention  fill  first there
+      100%       0%    Cedar
+      0%         100%  #1 Staffing
+
+    """
+  with_tool(() => {
+    expect run_command("", input: input) == CommandResult { stdout }
+  })
+}
