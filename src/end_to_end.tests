@@ -263,3 +263,22 @@ test "the printed ranking, shifts and matchups fit the typed scorecard" (draft: 
   draft.check_leaders(text, now, corners)
   draft.check_matchups(text, corners)
 }
+
+test "a report that ranks says which way each criterion counts, and its totals agree" (
+  draft: Draft,
+) {
+  text = draft.report()
+  rows = under(text, "How the scores count")
+  if corners_of(draft.agreed()).is_empty() {
+    expect not text.contains("How the scores count")
+    return
+  }
+
+  expect rows.size == 3
+  for at, name in typed.criteria {
+    better = if draft.is_lower_better[at] { "lower" } else { "higher" }
+    expect rows[at] == [name, "{better} is better"]
+  }
+
+  draft.check_ranking(text, draft.check_current_weights(text))
+}
