@@ -6,7 +6,6 @@
 - **How is a shift measured?** As the share of all the weight that changes hands: going from 50/50 to 60/40 moves 10%. The shift has to end at acceptable weights.
 - **Does a tie dethrone the leader?** No, a rival has to be able to get strictly ahead. There's usually no smallest shift that does that, so the report gives the point where they draw level, and a direction in which any further step puts the rival ahead.
 - **Is a high score for cost good or bad?** Higher is better for every criterion, unless its heading says `(lower is better)`. Scores aren't rescaled, since that would change what the weights mean.
-- **Should the report say which way each criterion counts?** It doesn't. Common ways of saying that low is good are refused (see below), but a heading such as `cost (ascending)`, or just `cost` over prices, counts higher as better with no warning.
 
 ## Rules that must always hold
 1. Every possible winner comes with weights that we'd accept, that add up to exactly one, and that put it first.
@@ -15,6 +14,7 @@
 4. When we're told that one option always beats another, no acceptable weighting says otherwise, and no such pair is left out.
 5. No smaller shift than the reported one dethrones the leader, and a leader that's called safe can't be overtaken.
 6. The corners are exact, and they're all there, once each.
+7. The direction that the report gives for a criterion is the one in which its scores were counted.
 
 ## Other rules that a user would notice
 - Names are compared without regard to case or spacing. Two options or two criteria can't share a name, and a criterion's name needs a letter.
@@ -22,6 +22,7 @@
 - Scores under `(lower is better)` are subtracted, so totals can be negative.
 - A heading that may be saying that low scores are better is refused, unless it ends with exactly `(lower is better)` or `(higher is better)`. That's one with "low" and "better" in it, or with better, best, good, wins, worse, worst or bad after its first word. The words "higher is better" don't count.
 - Such words are also refused over the options' names, and in a comment after a last heading that has neither remark.
+- Every report that ranks has "How the scores count" between its opening two lines and "Current weights", with a row for each criterion in the file's order. The report on contradictory preferences doesn't.
 - A percentage is always hundredths, so a score of `85%` is 0.85.
 - In one column of [scores], every score has a `%` or none has. A zero may be written either way, and settles nothing. The refusal names the criterion, and the first line that differs from the column's first score that isn't zero. Different columns may differ.
 - `<` and `>` are refused, since a region without its edges has no corners.

@@ -39,6 +39,11 @@ This is [examples/agencies.txt](examples/agencies.txt):
 
 Here is part of [the report on that scorecard](examples/agencies.report). A number after `~` is rounded, and every other is exact.
 
+    How the scores count
+      speed    higher is better
+      cost     higher is better
+      quality  higher is better
+
     Smallest shift that dethrones Northstar
       Move 5% of the weight, and Brightpath draws level.
       Any further step toward the last row puts it ahead of Northstar.
@@ -63,7 +68,7 @@ Here is part of [the report on that scorecard](examples/agencies.report). A numb
       Northstar   always beats  Meridian
       Brightpath  always beats  Harbor and Meridian
 
-A shift's size is the share of all the weight that changes hands. A winner's weights are ones that give it its widest lead. An option that can only share first place is listed with "at best ties".
+Check "How the scores count" first, since a heading such as `cost` over prices counts higher as better. A shift's size is the share of all the weight that changes hands. A winner's weights are ones that give it its widest lead. An option that can only share first place is listed with "at best ties".
 
 ## What's proved, checked and tested
 

@@ -1,6 +1,11 @@
 Would other weights change it? Yes.
 Northstar leads at the current weights.
 
+How the scores count
+  speed    higher is better
+  cost     higher is better
+  quality  higher is better
+
 Current weights
   speed  cost  quality
   15%    25%   60%

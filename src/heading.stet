@@ -1,8 +1,7 @@
 // Reads what a heading says about which scores are better.
 import unicode
 import ./preference { name_key }
-
-pub type Direction = lower | higher
+import ./scorecard { Direction }
 
 // Takes "(lower is better)" or "(higher is better)" off the end of a heading.
 pub fn split_remark(heading: Str) -> (Str, Direction?) {

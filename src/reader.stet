@@ -5,7 +5,7 @@ import unicode
 import ./fraction { Fraction }
 import ./heading { may_favor_low }
 import ./preference { name_key }
-import ./scorecard { Option, Preference, Scorecard }
+import ./scorecard { Criterion, Option, Preference, Scorecard }
 import ./weights { Weights }
 
 // `line` is none if no one line is at fault.
@@ -80,9 +80,7 @@ fn Line.reserve_name(self, name: Str, edit taken: Set<Text>) {
   if not taken.add(name_key(name)) { fail @mistake("\"{name}\" is there twice") }
 }
 
-data Column { name: Text, is_lower_better: Bool }
-
-fn Line.columns(self, separator: csv.Separator) -> List<Column> {
+fn Line.columns(self, separator: csv.Separator) -> List<Criterion> {
   cells = @cells(separator)
   if cells.size < 2 {
     fail @mistake("expected headings, such as \"agency, speed, cost\"")
@@ -94,7 +92,7 @@ fn Line.columns(self, separator: csv.Separator) -> List<Column> {
     fail @mistake("\"{cells[0]}\" is over the names, so say which is better on each criterion")
   }
 
-  var columns = List<Column>(), taken = Set<Text>()
+  var columns = List<Criterion>(), taken = Set<Text>()
   for cell in cells[1..] {
     (name, direction) = heading.split_remark(cell)
     @reserve_name(name, edit taken)
@@ -110,7 +108,7 @@ fn Line.columns(self, separator: csv.Separator) -> List<Column> {
       fail @mistake("expected the name of a criterion, not \"{name}\"")
     }
 
-    columns.push(Column { name, is_lower_better: direction is some(:lower) })
+    columns.push(Criterion { name, direction: direction else :higher })
   }
 
   // A # in the last heading, as in "Avg # of days (lower is better)", cuts off its remark.
@@ -132,7 +130,7 @@ fn Line.check_percent_sign(self, criterion: Str, first: Str, score: Str) {
   }
 }
 
-data Table { criteria: List<Text>, options: List<Option>, scale: Integer }
+data Table { criteria: List<Criterion>, options: List<Option>, scale: Integer }
 
 fn read_scores(lines: [Line]) -> Table {
   header = lines.first() else fail Mistake { line: none, message: "there are no [scores]" }
@@ -164,7 +162,7 @@ fn read_scores(lines: [Line]) -> Table {
         line.check_percent_sign(column.name, first_nonzero.get_or_insert(at, cell), cell)
       }
 
-      scores.push(if column.is_lower_better { score.neg() } else { score })
+      scores.push(if column.direction is :lower { score.neg() } else { score })
     }
 
     entries.push((cells[0], scores))
@@ -172,7 +170,7 @@ fn read_scores(lines: [Line]) -> Table {
 
   scale = fraction.common_denominator(entries.flat_map(((_, scores)) => scores))
   Table {
-    criteria: columns.map(column => column.name),
+    criteria: columns,
     options: entries.map(((name, scores)) => Option {
       name,
       scores: fraction.scale_up(scores, scale),
@@ -221,7 +219,8 @@ fn read_current(lines: [Line], criteria: [Text]) -> Weights? {
 
 pub fn read(file: Str) -> Scorecard {
   Table { criteria, options, scale } = read_scores(lines_of(file, :scores))
-  preferences = lines_of(file, :agreed).map(line => line.preference(criteria))
-  current = read_current(lines_of(file, :current), criteria)
+  names = criteria.map(criterion => criterion.name)
+  preferences = lines_of(file, :agreed).map(line => line.preference(names))
+  current = read_current(lines_of(file, :current), names)
   Scorecard { criteria, options, scale, preferences, current }
 }

@@ -18,7 +18,10 @@ const every_part = """
 
 test "reads every part of a file, in any order" {
   card = read(each(every_part, "\u{feff}" + every_part.replace("\n", "\r\n")))
-  expect card.criteria == ["speed", "cost"]
+  expect card.criteria == [
+    Criterion { name: "speed", direction: :higher },
+    Criterion { name: "cost", direction: :lower },
+  ]
   expect card.scale == integer(6)
   expect card.options == [
     Option { name: "Smith, Jones", scores: row_of([9, -12]) },
@@ -32,7 +35,7 @@ test "reads every part of a file, in any order" {
 
 test "reads a table that's pasted from a spreadsheet, and needs no other part" {
   card = read("[scores]\n\tspeed\tcost\nSmith, Jones\t1\t2\n")
-  expect card.criteria == ["speed", "cost"]
+  expect card.criterion_names() == ["speed", "cost"]
   expect card.options == [Option { name: "Smith, Jones", scores: row_of([1, 2]) }]
   expect card.preferences.is_empty() and card.current is none
 }
@@ -45,7 +48,7 @@ test "any name may be quoted, and any row may have a comment" {
   )
 
   card = read("[scores]\n{table_text}")
-  expect card.criteria == ["speed", "cost, total"]
+  expect card.criterion_names() == ["speed", "cost, total"]
   expect card.options == [Option { name: "Smith, Jones", scores: row_of([1, 2]) }]
 }
 
@@ -91,7 +94,7 @@ test "a table reads the same however it's separated, padded, quoted and commente
   if names[2] is :hash { row_layout.cells[0].is_quoted = true }
   row = row_layout.written([names[2].words, "1", "-2"], has_tabs)
   card = read("[scores]\n{headings}\n{row}")
-  expect card.criteria == criteria
+  expect card.criterion_names() == criteria
   expect card.options == [Option { name: names[2].words, scores: row_of([1, -2]) }]
 }
 
@@ -219,7 +222,7 @@ test "either exact remark settles the direction, and isn't part of the name" {
   (remark, is_against) = each(("(lower is better)", true), ("(Higher is better)", false))
   headings = headings_with("{topic.words} {remark}", at)
   expect counts_against(headings, at) == is_against
-  expect read("[scores]\n{headings.join(", ")}\nAcme, 1, 1").criteria[at - 1] == topic.words
+  expect read("[scores]\n{headings.join(", ")}\nAcme, 1, 1").criteria[at - 1].name == topic.words
 }
 
 test "headings that don't speak against high scores need no remark" {
@@ -293,6 +296,6 @@ test "a row with a # in front is never an option: it's a comment, or it's refuse
 
 test "a # may begin the headings or a name in quotes, and may come later in any name" {
   card = read("[scores]\n#agency, #hires\n \"#1 Staffing\", 1\nC# Talent, 2\nTeam #2, 3")
-  expect card.criteria == ["#hires"]
+  expect card.criterion_names() == ["#hires"]
   expect card.options.map(option => option.name) == ["#1 Staffing", "C# Talent", "Team #2"]
 }

@@ -5,7 +5,7 @@ import ./conflicts { Conflict }
 import ./matchups { Matchup }
 import ./nearest { share_moved }
 import ./ranking { rank }
-import ./scorecard { Preference, Scorecard }
+import ./scorecard { Criterion, Preference, Scorecard }
 import ./shifts { Shift }
 import ./standings { Standing }
 import ./weights { Weights }
@@ -82,7 +82,7 @@ fn shift_section(card: Scorecard, current: Weights, leader: Size, shift: Shift) 
   if is_level and amount.sign() > 0 { stages.push(("level", shift.caught)) }
   stages.push(("ahead", if is_level { shift.ahead } else { shift.caught }))
 
-  var rows: List<Cells> = [[""] + card.criteria + [name, rival]]
+  var rows: List<Cells> = [[""] + card.criterion_names() + [name, rival]]
   for at, (label, weights) in stages {
     if at == 1 and amount.sign() > 0 { rows.push(["shift"] + changes(current, weights)) }
     totals = [leader, shift.rival].map(option => card.total(option, weights).as_number())
@@ -114,6 +114,11 @@ fn leader_section(card: Scorecard, findings: Findings, leader: Leader) -> Text {
     + "  No acceptable weights put anyone ahead of it{exception}.\n"
 }
 
+fn directions_section(criteria: [Criterion]) -> Text {
+  rows: List<Cells> = criteria.map(each => [each.name, "{each.direction.name} is better"])
+  "How the scores count\n{indented_table(rows)}"
+}
+
 fn current_weights_section(card: Scorecard, current: Weights) -> Text {
   var text = if card.current is none {
     "Current weights (none were given, so these are in the middle of the acceptable ones)\n"
@@ -121,7 +126,7 @@ fn current_weights_section(card: Scorecard, current: Weights) -> Text {
     "Current weights\n"
   }
 
-  text.add(indented_table([card.criteria, shares(current)]))
+  text.add(indented_table([card.criterion_names(), shares(current)]))
   broken = card.broken_by(current)
   if not broken.is_empty() {
     text.add("\nThe current weights aren't acceptable, because they break:\n{quoted(broken)}")
@@ -141,7 +146,7 @@ fn ranking_section(card: Scorecard, current: Weights) -> Text {
 }
 
 fn standings_section(card: Scorecard, standings: [Standing]) -> Text {
-  var winners: List<Cells> = [["", ""] + card.criteria], losers = List<Cells>()
+  var winners: List<Cells> = [["", ""] + card.criterion_names()], losers = List<Cells>()
   for at, standing in standings {
     name = card.options[at].name
     match standing {
@@ -180,7 +185,7 @@ fn matchups_section(card: Scorecard, matchups: [List<Matchup>]) -> Text {
 }
 
 fn corners_section(card: Scorecard, corners: [Weights]) -> Text {
-  var rows: List<Cells> = [card.criteria + ["first there"]]
+  var rows: List<Cells> = [card.criterion_names() + ["first there"]]
   for corner in corners {
     rows.push(shares(corner) + [names(card, card.leaders(corner))])
   }
@@ -191,6 +196,7 @@ fn corners_section(card: Scorecard, corners: [Weights]) -> Text {
 fn findings_sections(card: Scorecard, findings: Findings) -> List<Text> {
   var sections: List<Text> = [
     headline(card, findings.leaders),
+    directions_section(card.criteria),
     current_weights_section(card, findings.current),
     ranking_section(card, findings.current),
   ]

@@ -4,6 +4,11 @@ import ./fraction { Fraction, integer }
 import ./search { find_weights, meets, none_negative }
 import ./weights { Row, Weights, add_multiple, weighed }
 
+// Which scores are better.
+pub type Direction = lower | higher
+
+pub data Criterion { name: Text, direction: Direction }
+
 // Higher is always better here: where lower is better, the scores have been negated.
 pub data Option { name: Text, scores: Row }
 
@@ -11,7 +16,7 @@ pub data Option { name: Text, scores: Row }
 pub data Preference { line: Int, text: Text, rows: List<Row> }
 
 pub data Scorecard {
-  criteria: List<Text>,
+  criteria: List<Criterion>,
   options: List<Option>,
   scale: Integer,  // Every score has been multiplied by this, to make it whole.
   preferences: List<Preference>,
@@ -35,6 +40,8 @@ pub spec fn Scorecard.points(self, option: Int, weights: Weights) -> Int {
 pub spec fn Scorecard.is_first(self, option: Int, weights: Weights) -> Bool {
   every rival in 0..@options.size { @points(option, weights) >= @points(rival, weights) }
 }
+
+pub fn Scorecard.criterion_names(self) -> List<Text> { @criteria.map(criterion => criterion.name) }
 
 pub fn Scorecard.all_options(self) -> List<Size> {
   claim result.size == @options.size and every at, option in result { option == at }
