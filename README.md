@@ -77,6 +77,7 @@ The proofs start from the scorecard once it has been read into numbers, and end 
 **Proved:**
 - No weighting has a negative weight, and each adds up to exactly one.
 - The list of corners has every corner once, and nothing else. A corner is an acceptable weighting that's pinned down by its zeros and by the preferences that it only just meets. No acceptable weights break a limit that all the listed corners meet.
+- Each score is kept at its exact value, and is negated exactly when its criterion is recorded as "lower is better". That claim is on `tabulate`, in src/reader.stet. Reading a direction from its heading, and printing the recorded one, are only tested.
 - The options that are called first under a weighting are exactly those with the highest total. The ranking has every option once, in order, and an option's place is one more than the number that are ahead of it.
 - Each weight and total has its exact value, and a shift's size is the share of the weight that changes hands.
 - The lines that the current weights are said to break are exactly those that they do break. If the scorecard has current weights, those are the ones that are used.
@@ -90,7 +91,7 @@ The proofs start from the scorecard once it has been read into numbers, and end 
 - The weights that stand in for missing current ones are acceptable, and rounding them doesn't change who's first.
 
 **Only tested:**
-- Reading the scorecard. Generated preferences, with chains, every comparison, subtraction and lone numbers, are compared with what their words mean. So are generated headings that say which scores are better, and tables in generated layouts.
+- Reading the scorecard. Generated preferences, with chains, every comparison, subtraction and lone numbers, are compared with what their words mean. So are generated headings that say which scores are better, and tables in generated layouts. Generated ranges, lone numbers above 1, columns that mix `%`, and rows with a `#` in front are checked to be refused, and their harmless neighbors to be read.
 - Writing the report: its words, its digits, which value goes in which cell, and a shift's row of changes. Generated scorecards of three criteria and up to five options are typed out, and their reports are read back and checked against the typed words.
 - That the program finishes without a panic, which includes that the solver's evidence always passes.
 - That a winner's lead is its widest, that no rival could be left out of those that rule an option out, and that the stand-in weights are in the middle.

@@ -73,8 +73,12 @@ pub fn Fraction.sign(self) -> Int { @numerator.sign() }
 
 // Returns the smallest positive number that makes all of these whole when it multiplies them.
 pub fn common_denominator(fractions: [Fraction]) -> Integer {
+  claim result.value() > 0
+
   var common = integer(1)
   for each in fractions {
+    invariant common.value() > 0
+
     common = common.mul(divide_exactly(each.denominator, gcd(common, each.denominator)))
   }
 
@@ -83,6 +87,11 @@ pub fn common_denominator(fractions: [Fraction]) -> Integer {
 
 // Multiplies each fraction by `scale`, which has to be a multiple of all their denominators.
 pub fn scale_up(fractions: [Fraction], scale: Integer) -> List<Integer> {
+  claim result.size == fractions.size
+  claim every at, whole in result {
+    if scale.value() > 0 { fractions[at].is_ratio(whole.value(), scale.value()) }
+  }
+
   fractions.map(each => each.numerator.mul(divide_exactly(scale, each.denominator)))
 }
 

@@ -6,7 +6,7 @@ import ./fraction { Fraction }
 import ./heading { may_favor_low }
 import ./preference { name_key }
 import ./scorecard { Criterion, Option, Preference, Scorecard }
-import ./weights { Weights }
+import ./weights { Row, Weights }
 
 // `line` is none if no one line is at fault.
 pub data Mistake { line: Int?, message: Text }
@@ -132,6 +132,41 @@ fn Line.check_percent_sign(self, criterion: Str, first: Str, score: Str) {
 
 data Table { criteria: List<Criterion>, options: List<Option>, scale: Integer }
 
+// An option, with its scores as they were typed.
+data Entry { name: Text, scores: List<Fraction> }
+
+fn counted_scores(criteria: [Criterion], scores: [Fraction], scale: Integer) -> Row {
+  require scores.size == criteria.size
+
+  whole = fraction.scale_up(scores, scale)
+  List.filled_by(whole.size, at => if criteria[at].direction is :lower {
+    whole[at].neg()
+  } else {
+    whole[at]
+  })
+}
+
+fn tabulate(criteria: [Criterion], entries: [Entry]) -> Table {
+  // Each score is added or subtracted as the table's own criteria say, and the report prints those.
+  claim result.criteria == criteria and result.options.size == entries.size
+  claim every at, option in result.options {
+    option.scores.size == criteria.size and every column, score in option.scores {
+      entries[at].scores[column].is_ratio(
+        if criteria[column].direction is :higher { score.value() } else { -score.value() },
+        result.scale.value(),
+      )
+    }
+  }
+
+  scale = fraction.common_denominator(entries.flat_map(entry => entry.scores))
+  options = entries.map(entry => Option {
+    name: entry.name,
+    scores: counted_scores(criteria, entry.scores, scale),
+  })
+
+  Table { criteria, options, scale }
+}
+
 fn read_scores(lines: [Line]) -> Table {
   header = lines.first() else fail Mistake { line: none, message: "there are no [scores]" }
   separator = header.separator()
@@ -140,7 +175,7 @@ fn read_scores(lines: [Line]) -> Table {
     fail header.mistake("there are no options under these headings")
   }
 
-  var entries = List<(Text, List<Fraction>)>(), taken = Set<Text>()
+  var entries = List<Entry>(), taken = Set<Text>()
   var first_nonzero = Map<Size, Text>()  // By column.
   for line in lines[1..] {
     // This may be a row that was commented out, or a name such as "#1 Staffing".
@@ -162,21 +197,13 @@ fn read_scores(lines: [Line]) -> Table {
         line.check_percent_sign(column.name, first_nonzero.get_or_insert(at, cell), cell)
       }
 
-      scores.push(if column.direction is :lower { score.neg() } else { score })
+      scores.push(score)
     }
 
-    entries.push((cells[0], scores))
+    entries.push(Entry { name: cells[0], scores })
   }
 
-  scale = fraction.common_denominator(entries.flat_map(((_, scores)) => scores))
-  Table {
-    criteria: columns,
-    options: entries.map(((name, scores)) => Option {
-      name,
-      scores: fraction.scale_up(scores, scale),
-    }),
-    scale,
-  }
+  tabulate(columns, entries)
 }
 
 fn Line.preference(self, criteria: [Text]) -> Preference {
