@@ -294,6 +294,7 @@ pub fn find_corners(card: Scorecard) -> List<Weights> {
   var corners = List.filled_by(region.size, criterion => lone_criterion(region, criterion))
   proof first_corners(region, corners)
   for wall in region.size..region.size + region.rows.size {
+    // These are the corners of the region that the walls so far enclose.
     invariant are_corners(region, wall, corners)
 
     corners = cut(region, wall, corners)

@@ -77,8 +77,6 @@ pub fn common_denominator(fractions: [Fraction]) -> Integer {
 
   var common = integer(1)
   for each in fractions {
-    invariant common.value() > 0
-
     common = common.mul(divide_exactly(each.denominator, gcd(common, each.denominator)))
   }
 

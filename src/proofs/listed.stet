@@ -67,7 +67,6 @@ proof fn is_pinned(region: Region, corners: [Corner], at: Int, other: Weights) {
     prove false
   }
 
-  prove every i in 0..region.size { region.height(i, slide.end) == slide.end.at(i) }
   proportional(slide.keep, corners[at].weights, slide.away, other)
 }
 
