@@ -1,11 +1,7 @@
 # Notes
 
 ## Open questions about the spec
-- **Which weights make the "current leader"?** The spec has the team enter only scores and what they agree on. They may also enter the weights that they use today. If they don't, the average of the corners stands in for those. If its denominator is above 10,000, it's rounded to hundredths of a percent, scaled to add up to one, and moved to the nearest acceptable weights, unless that would change who's first. It can still split a tie for a lower place.
-- **What if today's weights break the agreement?** The report names the lines that they break, and still measures the shift from them. Only the agreed preferences can be "contradictory".
-- **How is a shift measured?** As the share of all the weight that changes hands: going from 50/50 to 60/40 moves 10%. The shift has to end at acceptable weights.
-- **Does a tie dethrone the leader?** No, a rival has to be able to get strictly ahead. There's usually no smallest shift that does that, so the report gives the point where they draw level, and a direction in which any further step puts the rival ahead.
-- **Is a high score for cost good or bad?** Higher is better for every criterion, unless its heading says `(lower is better)`. Scores aren't rescaled, since that would change what the weights mean.
+- **Should a range of multipliers be refused too?** `cost >= 20%-30% * quality` and `quality = 1-2 * speed` are read as subtractions, with no warning. They have the same form as `cost <= 50% - 2 * speed`, which has to stay. They could be refused when the minus sign has no spaces around it.
 
 ## Rules that must always hold
 1. Every possible winner comes with weights that we'd accept, that add up to exactly one, and that put it first.
@@ -17,6 +13,11 @@
 7. The direction that the report gives for a criterion is the one in which its scores were counted.
 
 ## Other rules that a user would notice
+- The current leader is the one at the weights in [current]. Without those, the average of the corners stands in. If its denominator is above 10,000, it's rounded to hundredths of a percent, scaled to add up to one, and moved to the nearest acceptable weights, unless that would change who's first. The rounding may split a tie below first place.
+- If the current weights break the agreement, the report names the lines that they break, and still measures the shift from them. Only the agreed preferences can be "contradictory".
+- A shift is measured as the share of all the weight that changes hands: going from 50/50 to 60/40 moves 10%. It has to end at acceptable weights.
+- A tie doesn't dethrone the leader: a rival has to be able to get strictly ahead. There's usually no smallest shift that does that, so the report gives the point where they draw level, and a direction in which any further step puts the rival ahead.
+- Higher is better for every criterion, even cost, unless its heading says `(lower is better)`. Scores aren't rescaled, since that would change what the weights mean.
 - Names are compared without regard to case or spacing. Two options or two criteria can't share a name, and a criterion's name needs a letter.
 - An option's row that begins with a `#` that doesn't stand alone is refused, even if it's indented. The row of headings may begin with one.
 - Scores under `(lower is better)` are subtracted, so totals can be negative.
