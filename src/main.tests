@@ -96,6 +96,20 @@ test "refuses a range that's written with a minus sign" with scenarios {
   })
 }
 
+test "refuses a range of multipliers, and names a missing % too" with scenarios {
+  (agreed, also) = each(
+    ("quality = 1-2 * speed", ""),
+    ("quality = 2-3 * speed", " (and the weights add up to 1, so did you mean 2%?)"),
+  )
+
+  with_tool(() => {
+    expect run_command("", input: "{two_agencies}[agreed]\n{agreed}\n") == refused(
+      "line 6: a minus sign that touches two numbers looks like a range, so write it in the form "
+        + "\"speed <= quality <= 2 * speed\", or put spaces around it to subtract{also}"
+    )
+  })
+}
+
 test "other subtractions, and a line that allows every weighting, are read" with scenarios {
   agreed = "cost <= 50% - 2 * speed\nspeed * 2 - 60% >= cost\ncost <= 1"
   stdout = """
@@ -113,7 +127,7 @@ test "other subtractions, and a line that allows every weighting, are read" with
 }
 
 test "a large multiplier doesn't hide a stray number" with scenarios {
-  agreed = each("quality = 2-3 * speed", "cost <= 3 * speed + 2", "3 * cost <= 2")
+  agreed = each("quality = 2 - 3 * speed", "cost <= 3 * speed + 2", "3 * cost <= 2")
   with_tool(() => {
     expect run_command("", input: "{two_agencies}[agreed]\n{agreed}\n")
       == refused("line 6: the weights add up to 1, so did you mean 2%?")

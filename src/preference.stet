@@ -22,6 +22,8 @@ type Parser {
   criteria: [Text],
   lone_numbers: List<(Str, Fraction)> = [],
   has_range: Bool = false,
+  last_number_end: Size? = none,
+  has_tight_minus: Bool = false,  // A minus sign touches a number on both sides.
 }
 
 const number_characters = ascii_set("0123456789./%")
@@ -59,6 +61,11 @@ fn Parser.number(edit self) -> (Str, Fraction)? {
   text = @scanner.eat_word(number_characters)
   if text.is_empty() { return none }
   number = fraction.parse(text) else fail Unreadable { message: "\"{text}\" isn't a number" }
+  if @last_number_end is some(end) and @scanner.text_since(end) == "-{text}" {
+    @has_tight_minus = true
+  }
+
+  @last_number_end = @scanner.offset()
   (text, number)
 }
 
@@ -115,6 +122,17 @@ fn Parser.comparison(edit self) -> Comparison {
   fail @expected(">=, <= or =")
 }
 
+// "cost <= 40" would quietly allow every weighting, when it almost surely means 40%.
+fn Parser.missing_percent_sign(self) -> Text? {
+  for (text, number) in @lone_numbers {
+    if not text.ends_with("%") and number.sub(Fraction.whole(1)).sign() > 0 {
+      return "the weights add up to 1, so did you mean {text}%?"
+    }
+  }
+
+  none
+}
+
 // This waits for the end of the line, since in "50% - 2 sped" the mistake is the name.
 fn Parser.check_no_range(self) {
   if @has_range {
@@ -123,13 +141,13 @@ fn Parser.check_no_range(self) {
         + "so write it in the form \"20% <= cost <= 30%\"",
     }
   }
-}
 
-// "cost <= 40" would quietly allow every weighting, when it almost surely means 40%.
-fn Parser.check_percent_signs(self) {
-  for (text, number) in @lone_numbers {
-    if not text.ends_with("%") and number.sub(Fraction.whole(1)).sign() > 0 {
-      fail Unreadable { message: "the weights add up to 1, so did you mean {text}%?" }
+  if @has_tight_minus {
+    // Someone who meant to subtract would otherwise add the spaces, and be refused again.
+    also = @missing_percent_sign().map(advice => " (and {advice})") else ""
+    fail Unreadable {
+      message: "a minus sign that touches two numbers looks like a range, so write it in the form "
+        + "\"speed <= quality <= 2 * speed\", or put spaces around it to subtract{also}",
     }
   }
 }
@@ -152,6 +170,6 @@ pub fn parse(text: Str, criteria: [Text]) -> List<Row> {
   }
 
   parser.check_no_range()
-  parser.check_percent_signs()
+  if parser.missing_percent_sign() is some(message) { fail Unreadable { message } }
   rows
 }

@@ -42,10 +42,33 @@ test "a name may have spaces, hyphens, digits and accents" {
     == [row_of([-1, 1, -2, -1])]
 }
 
+test "a minus sign that touches two numbers is a range, even if they're multipliers" {
+  text = each(
+    "quality = 1-2 * speed",
+    "quality = 1/2-.75 speed",
+    "cost >= 20%-30% * quality",
+    "quality = speed * 1-1",
+    "speed * 2-3 * cost >= 0",
+  )
+
+  expect problem_with(text).starts_with("a minus sign that touches two numbers looks like a range")
+}
+
+test "a minus sign subtracts if it has a space on either side, or touches a name" {
+  minus = each(" - ", " -", "- ")
+  expect parse("cost <= 50%{minus}2 * speed", usual) == [row_of([-3, -1, 1])]
+
+  criteria: List<Text> = ["30-60 day fill", "tier 1"]
+  expect parse("2 * 30-60 day fill >= 1-30-60 day fill", criteria) == [row_of([2, -1])]
+  expect parse("tier 1-2 * 30-60 day fill >= 0", criteria) == [row_of([-2, 1])]
+}
+
 test "a typed preference means what its words do" (line: Typed) {
   rows = parse(line.written(), typed.criteria) catch e {
     expect line.has_slip()
-    expect e.message.contains(if line.has_range() { "looks like a range" } else { "did you mean" })
+    expect e.message.contains("looks like a range") == (line.has_range() or line.has_tight_minus())
+    expect e.message.contains("did you mean")
+      == (line.lacks_percent_sign() and not line.has_range())
     return
   }
 

@@ -164,4 +164,27 @@ pub fn Typed.has_range(self) -> Bool {
   false
 }
 
-pub fn Typed.has_slip(self) -> Bool { @has_range() or @lacks_percent_sign() }
+fn Term.begins_with_number(self) -> Bool {
+  self is :lone(_) or (self is :multiple(_, _, form) and form is not :number_last)
+}
+
+fn Term.ends_with_number(self) -> Bool { self is :lone(_) | :multiple(_, _, :number_last) }
+
+// A minus sign touches a number on both sides.
+pub fn Typed.has_tight_minus(self) -> Bool {
+  if @look is not :tight { return false }
+  for side in @sides() {
+    terms = side.terms()
+    for at, next in side.rest {
+      if terms[at].term.ends_with_number()
+          and next.is_subtracted
+          and next.term.begins_with_number() {
+        return true
+      }
+    }
+  }
+
+  false
+}
+
+pub fn Typed.has_slip(self) -> Bool { @has_range() or @has_tight_minus() or @lacks_percent_sign() }
