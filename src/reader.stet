@@ -130,15 +130,15 @@ fn Line.check_percent_sign(self, criterion: Str, first: Str, score: Str) {
   }
 }
 
-data Table { criteria: List<Criterion>, options: List<Option>, scale: Integer }
+data Table { criteria: List<Criterion>, options: List<Option>, denominator: Integer }
 
 // An option, with its scores as they were typed.
 data Entry { name: Text, scores: List<Fraction> }
 
-fn counted_scores(criteria: [Criterion], scores: [Fraction], scale: Integer) -> Row {
+fn counted_scores(criteria: [Criterion], scores: [Fraction], denominator: Integer) -> Row {
   require scores.size == criteria.size
 
-  whole = fraction.scale_up(scores, scale)
+  whole = fraction.scale_up(scores, denominator)
   List.filled_by(whole.size, at => if criteria[at].direction is :lower {
     whole[at].neg()
   } else {
@@ -153,18 +153,18 @@ fn tabulate(criteria: [Criterion], entries: [Entry]) -> Table {
     option.scores.size == criteria.size and every column, score in option.scores {
       entries[at].scores[column].is_ratio(
         if criteria[column].direction is :higher { score.value() } else { -score.value() },
-        result.scale.value(),
+        result.denominator.value(),
       )
     }
   }
 
-  scale = fraction.common_denominator(entries.flat_map(entry => entry.scores))
+  denominator = fraction.common_denominator(entries.flat_map(entry => entry.scores))
   options = entries.map(entry => Option {
     name: entry.name,
-    scores: counted_scores(criteria, entry.scores, scale),
+    scores: counted_scores(criteria, entry.scores, denominator),
   })
 
-  Table { criteria, options, scale }
+  Table { criteria, options, denominator }
 }
 
 fn read_scores(lines: [Line]) -> Table {
@@ -245,9 +245,9 @@ fn read_current(lines: [Line], criteria: [Text]) -> Weights? {
 }
 
 pub fn read(file: Str) -> Scorecard {
-  Table { criteria, options, scale } = read_scores(lines_of(file, :scores))
+  Table { criteria, options, denominator } = read_scores(lines_of(file, :scores))
   names = criteria.map(criterion => criterion.name)
   preferences = lines_of(file, :agreed).map(line => line.preference(names))
   current = read_current(lines_of(file, :current), names)
-  Scorecard { criteria, options, scale, preferences, current }
+  Scorecard { criteria, options, denominator, preferences, current }
 }

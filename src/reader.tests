@@ -22,7 +22,7 @@ test "reads every part of a file, in any order" {
     Criterion { name: "speed", direction: :higher },
     Criterion { name: "cost", direction: :lower },
   ]
-  expect card.scale == integer(6)
+  expect card.denominator == integer(6)
   expect card.options == [
     Option { name: "Smith, Jones", scores: row_of([9, -12]) },
     Option { name: "#1 Staffing", scores: row_of([2, 24]) },

@@ -18,7 +18,7 @@ pub data Preference { line: Int, text: Text, rows: List<Row> }
 pub data Scorecard {
   criteria: List<Criterion>,
   options: List<Option>,
-  scale: Integer,  // Every score has been multiplied by this, to make it whole.
+  denominator: Integer,  // Every score has been multiplied by this, to make it whole.
   preferences: List<Preference>,
   current: Weights?,
 }
@@ -114,9 +114,9 @@ pub fn Scorecard.broken_by(self, weights: Weights) -> List<Preference> {
 
 // An option's weighted total, in the units that its scores were entered in.
 pub fn Scorecard.total(self, option: Size, weights: Weights) -> Fraction {
-  claim result.is_ratio(@points(option, weights), weights.whole.value() * @scale.value())
+  claim result.is_ratio(@points(option, weights), weights.whole.value() * @denominator.value())
 
-  Fraction(weights.weigh(@options[option].scores), weights.whole.mul(@scale))
+  Fraction(weights.weigh(@options[option].scores), weights.whole.mul(@denominator))
 }
 
 // These are all the preferences' rows, and no others.
