@@ -69,7 +69,24 @@ pub fn Fraction.sub(self, other: Fraction) -> Fraction {
   @add(other.neg())
 }
 
+pub fn Fraction.div(self, other: Fraction) -> Fraction {
+  require other.sign() != 0
+
+  above = @numerator.mul(other.denominator)
+  Fraction(
+    if other.sign() < 0 { above.neg() } else { above },
+    @denominator.mul(other.numerator.abs()),
+  )
+}
+
+pub fn Fraction.in_hundredths(self) -> Fraction { Fraction(@numerator.mul_int(100), @denominator) }
+
 pub fn Fraction.sign(self) -> Int { @numerator.sign() }
+
+// Returns -1, 0 or 1, as this is less than, equal to or greater than `other`.
+pub fn Fraction.compare(self, other: Fraction) -> Int {
+  @numerator.mul(other.denominator).compare(other.numerator.mul(@denominator))
+}
 
 // Returns the smallest positive number that makes all of these whole when it multiplies them.
 pub fn common_denominator(fractions: [Fraction]) -> Integer {
@@ -150,6 +167,6 @@ pub fn Fraction.as_number(self) -> Text {
 
 // Returns the exact value, as in "12.5%" or "1/3 (~33.33%)".
 pub fn Fraction.as_share(self) -> Text {
-  (percent, is_exact) = Fraction(@numerator.mul_int(100), @denominator).decimal()
+  (percent, is_exact) = @in_hundredths().decimal()
   if is_exact { "{percent}%" } else { "{@numerator}/{@denominator} (~{percent}%)" }
 }
