@@ -5,8 +5,9 @@ import unicode
 import ./fraction { Fraction }
 import ./heading { may_favor_low }
 import ./preference { name_key }
-import ./scorecard { Criterion, Option, Preference, Scorecard }
-import ./weights { Row, Weights }
+import ./scale { Ends, Numeral, Scale }
+import ./scorecard { Criterion, Direction, Option, Preference, Scorecard }
+import ./weights { Weights }
 
 // `line` is none if no one line is at fault.
 pub data Mistake { line: Int?, message: Text }
@@ -15,7 +16,7 @@ data Line { number: Int, text: Str, comment: Str }
 
 fn Line.mistake(self, message: Str) -> Mistake { Mistake { line: @number, message } }
 
-type Section = scores | agreed | current
+type Section = scales | scores | agreed | current
 
 // A # only begins a comment if it stands alone, since names such as "#1 Staffing" have one too.
 fn split_comment(line: Str) -> (Str, Str) {
@@ -45,7 +46,7 @@ fn lines_of(file: Str, wanted: Section) -> List<Line> {
     }
 
     if section is none {
-      fail line.mistake("expected [scores], [agreed] or [current]")
+      fail line.mistake("expected [scales], [scores], [agreed] or [current]")
     }
   }
 
@@ -80,7 +81,12 @@ fn Line.reserve_name(self, name: Str, edit taken: Set<Text>) {
   if not taken.add(name_key(name)) { fail @mistake("\"{name}\" is there twice") }
 }
 
-fn Line.columns(self, separator: csv.Separator) -> List<Criterion> {
+// `remark` is the direction that the heading gives, if it gives one.
+data Column { name: Text, remark: Direction? }
+
+fn Column.direction(self) -> Direction { @remark else :higher }
+
+fn Line.columns(self, separator: csv.Separator) -> List<Column> {
   cells = @cells(separator)
   if cells.size < 2 {
     fail @mistake("expected headings, such as \"agency, speed, cost\"")
@@ -92,7 +98,7 @@ fn Line.columns(self, separator: csv.Separator) -> List<Criterion> {
     fail @mistake("\"{cells[0]}\" is over the names, so say which is better on each criterion")
   }
 
-  var columns = List<Criterion>(), taken = Set<Text>()
+  var columns = List<Column>(), taken = Set<Text>()
   for cell in cells[1..] {
     (name, direction) = heading.split_remark(cell)
     @reserve_name(name, edit taken)
@@ -108,7 +114,7 @@ fn Line.columns(self, separator: csv.Separator) -> List<Criterion> {
       fail @mistake("expected the name of a criterion, not \"{name}\"")
     }
 
-    columns.push(Criterion { name, direction: direction else :higher })
+    columns.push(Column { name, remark: direction })
   }
 
   // A # in the last heading, as in "Avg # of days (lower is better)", cuts off its remark.
@@ -133,41 +139,41 @@ fn Line.check_percent_sign(self, criterion: Str, first: Str, score: Str) {
 data Table { criteria: List<Criterion>, options: List<Option>, denominator: Integer }
 
 // An option, with its scores as they were typed.
-data Entry { name: Text, scores: List<Fraction> }
+data Entry { name: Text, scores: List<Numeral> }
 
-fn counted_scores(criteria: [Criterion], scores: [Fraction], denominator: Integer) -> Row {
-  require scores.size == criteria.size
+fn Entry.counted(self, criteria: [Criterion]) -> List<Fraction> {
+  require @scores.size == criteria.size
 
-  whole = fraction.scale_up(scores, denominator)
-  List.filled_by(whole.size, at => if criteria[at].direction is :lower {
-    whole[at].neg()
-  } else {
-    whole[at]
-  })
+  List.filled_by(criteria.size, at => criteria[at].counted(@scores[at].value))
 }
 
 fn tabulate(criteria: [Criterion], entries: [Entry]) -> Table {
-  // Each score is added or subtracted as the table's own criteria say, and the report prints those.
+  // Each score is counted as the table's own criteria say, and the report prints those.
   claim result.criteria == criteria and result.options.size == entries.size
   claim every at, option in result.options {
     option.scores.size == criteria.size and every column, score in option.scores {
-      entries[at].scores[column].is_ratio(
-        if criteria[column].direction is :higher { score.value() } else { -score.value() },
-        result.denominator.value(),
-      )
+      if criteria[column].scale is some(scale) {
+        scale.points(entries[at].scores[column].value).value
+          .is_ratio(score.value(), result.denominator.value())
+      } else {
+        entries[at].scores[column].value.is_ratio(
+          if criteria[column].direction is :higher { score.value() } else { -score.value() },
+          result.denominator.value(),
+        )
+      }
     }
   }
 
-  denominator = fraction.common_denominator(entries.flat_map(entry => entry.scores))
+  denominator = fraction.common_denominator(entries.flat_map(entry => entry.counted(criteria)))
   options = entries.map(entry => Option {
     name: entry.name,
-    scores: counted_scores(criteria, entry.scores, denominator),
+    scores: fraction.scale_up(entry.counted(criteria), denominator),
   })
 
   Table { criteria, options, denominator }
 }
 
-fn read_scores(lines: [Line]) -> Table {
+fn read_scores(lines: [Line]) -> (List<Column>, List<Entry>) {
   header = lines.first() else fail Mistake { line: none, message: "there are no [scores]" }
   separator = header.separator()
   columns = header.columns(separator)
@@ -189,7 +195,7 @@ fn read_scores(lines: [Line]) -> Table {
     }
 
     line.reserve_name(cells[0], edit taken)
-    var scores = List<Fraction>()
+    var scores = List<Numeral>()
     for at, column in columns {
       cell = cells[at + 1]
       score = line.read_number(cell)
@@ -197,13 +203,106 @@ fn read_scores(lines: [Line]) -> Table {
         line.check_percent_sign(column.name, first_nonzero.get_or_insert(at, cell), cell)
       }
 
-      scores.push(score)
+      scores.push(Numeral { value: score, text: cell })
     }
 
     entries.push(Entry { name: cells[0], scores })
   }
 
-  tabulate(columns, entries)
+  (columns, entries)
+}
+
+fn Line.find_criterion(self, name: Str, criteria: [Text]) -> Size {
+  criteria.find_where(each => name_key(each) == name_key(name))
+    else fail @mistake("\"{unicode.trim(name)}\" isn't a criterion ({criteria.join(", ")})")
+}
+
+// It quotes the whole line, which names the criterion even if the = is missing.
+fn Line.not_a_scale(self) -> Mistake {
+  @mistake(
+    "\"{unicode.trim(@text)}\" isn't a scale, so write it in the form "
+      + "\"NAME = worst 0, best 10\" or \"NAME = from the scores\""
+  )
+}
+
+// Reads the number in the part that begins with this word.
+fn Line.read_end(self, criterion: Str, parts: [Str], word: Str) -> Numeral {
+  part = parts.first_where(each => name_key(each).starts_with("{word} ")) else fail @not_a_scale()
+  [_, text] = unicode.words(part) else fail @not_a_scale()
+  value = fraction.parse(text)
+    else fail @mistake("\"{text}\" isn't a number, in the scale for \"{criterion}\"")
+  Numeral { value, text }
+}
+
+// Reads "worst 0, best 10", in either order.
+fn Line.read_ends(self, criterion: Str, text: Str) -> Ends {
+  parts = text.split(',').list()
+  if parts.size != 2 { fail @not_a_scale() }
+  (worst, best) = (@read_end(criterion, parts, "worst"), @read_end(criterion, parts, "best"))
+  if worst.value.compare(best.value) == 0 {
+    fail @mistake("the worst and the best of \"{criterion}\" are equal")
+  }
+
+  Ends { worst, best }
+}
+
+fn Line.check_percent_signs(self, criterion: Str, ends: Ends, scores: [Numeral]) {
+  nonzero = ([ends.worst, ends.best] + scores).filter(each => each.value.sign() != 0)
+  for each in nonzero {
+    if each.text.ends_with("%") != nonzero[0].text.ends_with("%") {
+      fail @mistake(
+        "\"{criterion}\" has both {nonzero[0].text} and {each.text}, "
+          + "so give all of its scores and ends a %, or none"
+      )
+    }
+  }
+}
+
+// `text` is what follows the = on the column's line.
+fn Line.read_scale(self, text: Str, column: Column, scores: [Numeral]) -> Criterion {
+  name = column.name
+  if name_key(text) == "from the scores" {
+    direction = column.direction()
+    return Criterion { name, direction, scale: scale.from_scores(scores, direction) }
+  }
+
+  // A forgotten % can also turn the ends around, so it's named first.
+  ends = @read_ends(name, text)
+  @check_percent_signs(name, ends, scores)
+  if column.remark is some(remark) and remark != ends.direction() {
+    fail @mistake(
+      "the heading of \"{name}\" says that {remark.name} is better, "
+        + "but its worst is {ends.worst.text} and its best is {ends.best.text}"
+    )
+  }
+
+  Criterion { name, direction: ends.direction(), scale: Scale.given(ends) }
+}
+
+fn read_criteria(lines: [Line], columns: [Column], entries: [Entry]) -> List<Criterion> {
+  last = lines.last() else return columns.map(column => Criterion {
+    name: column.name,
+    direction: column.direction(),
+  })
+
+  names = columns.map(column => column.name)
+  var scaled = Map<Size, Criterion>()
+  for line in lines {
+    (name, some(text)) = line.text.cut_last('=') else fail line.not_a_scale()
+    at = line.find_criterion(name, names)
+    if scaled.has(at) { fail line.mistake("{names[at]} already has a scale") }
+    scaled[at] = line.read_scale(text, columns[at], entries.map(entry => entry.scores[at]))
+  }
+
+  var criteria = List<Criterion>()
+  for at, name in names {
+    criteria.push(
+      scaled.get(at)
+        else fail last.mistake("{name} has no scale, so give every criterion one, or none")
+    )
+  }
+
+  criteria
 }
 
 fn Line.preference(self, criteria: [Text]) -> Preference {
@@ -217,8 +316,7 @@ fn read_current(lines: [Line], criteria: [Text]) -> Weights? {
   for line in lines {
     (name, some(value)) = line.text.cut_last('=')
       else fail line.mistake("expected a weight, such as \"{criteria[0]} = 20%\"")
-    criterion = criteria.find_where(each => name_key(each) == name_key(name))
-      else fail line.mistake("\"{unicode.trim(name)}\" isn't a criterion ({criteria.join(", ")})")
+    criterion = line.find_criterion(name, criteria)
     if given.has(criterion) {
       fail line.mistake("{criteria[criterion]} already has a weight")
     }
@@ -245,7 +343,9 @@ fn read_current(lines: [Line], criteria: [Text]) -> Weights? {
 }
 
 pub fn read(file: Str) -> Scorecard {
-  Table { criteria, options, denominator } = read_scores(lines_of(file, :scores))
+  (columns, entries) = read_scores(lines_of(file, :scores))
+  Table { criteria, options, denominator } =
+    tabulate(read_criteria(lines_of(file, :scales), columns, entries), entries)
   names = criteria.map(criterion => criterion.name)
   preferences = lines_of(file, :agreed).map(line => line.preference(names))
   current = read_current(lines_of(file, :current), names)

@@ -105,7 +105,8 @@ fn mistake_in(file: Str) -> Text {
 
 test "names a mistake in the layout or the headings" {
   expect mistake_in("") == "0: there are no [scores]"
-  expect mistake_in(each("a, b", "[score]")) == "1: expected [scores], [agreed] or [current]"
+  expect mistake_in(each("a, b", "[score]"))
+    == "1: expected [scales], [scores], [agreed] or [current]"
   expect mistake_in("[scores]\nx; a") == "2: expected headings, such as \"agency, speed, cost\""
   expect mistake_in("[scores]\nx, a") == "2: there are no options under these headings"
   expect mistake_in("[scores]\nx, a, A") == "2: \"A\" is there twice"
@@ -298,4 +299,120 @@ test "a # may begin the headings or a name in quotes, and may come later in any 
   card = read("[scores]\n#agency, #hires\n \"#1 Staffing\", 1\nC# Talent, 2\nTeam #2, 3")
   expect card.criterion_names() == ["#hires"]
   expect card.options.map(option => option.name) == ["#1 Staffing", "C# Talent", "Team #2"]
+}
+
+const in_own_units = """
+  [scores]
+  agency, fee (lower is better), days, retention (higher is better)
+  Alder, 18000, 30, 0
+  Birch, 22000, 70, 70%
+  [scales]
+
+  """
+
+test "scales count each score as its points, however they're spaced and wherever they are" {
+  fee = each("fee = worst 25000, best 15000", " FEE=Best\t15000.0 ,WORST  50000/2 # a note")
+  file = each(
+    "{in_own_units}retention = From  the scores\n{fee}\ndays = worst 60, best 20",
+    "[ Scales ]\ndays = best 20, worst 60\n{in_own_units}{fee}\nretention = from the scores",
+  )
+
+  card = read(file)
+  expect card.criteria.map(each => each.direction) == [:lower, :lower, :higher]
+  expect card.denominator == integer(1)
+  expect card.options.map(option => option.scores) == [row_of([70, 75, 0]), row_of([30, 0, 100])]
+}
+
+test "an empty section of scales is the same as none" {
+  expect read("[scales]\n# none yet\n{every_part}").options == read(every_part).options
+  expect read(in_own_units) == read(in_own_units.replace("[scales]", ""))
+}
+
+test "a criterion with a scale may have a comma or an = in its name" {
+  card =
+    read("[scores]\nx, \"fee, net = gross\"\nAcme, 1\n[scales]\nfee, net = gross = worst 0, best 4")
+  expect card.options[0].scores == row_of([25])
+}
+
+test "refuses a scale that's in neither form" {
+  line = each(
+    "fee",
+    "fee =",
+    "fee worst 2, best 1",
+    "fee = worst 2",
+    "fee = worst 2 best 1",
+    "fee = worst 2, best 1,",
+    "fee = worst 2, worst 1",
+    "fee = worst 2, best 1, best 0",
+    "fee = worst 2, best 1, middle 0",
+    "fee = from 2, to 1",
+    "fee = worst 25,000, best 15,000",
+    "fee = worst-2, best-1",
+    "fee = from the score",
+  )
+
+  expect mistake_in(in_own_units + line).starts_with("6: \"{line}\" isn't a scale, so write it")
+}
+
+test "names the line and the criterion of any other mistake in a scale" {
+  (lines, expected) = each(
+    ("cost = from the scores", "6: \"cost\" isn't a criterion (fee, days, retention)"),
+    ("fee = worst $2, best 1", "6: \"$2\" isn't a number, in the scale for \"fee\""),
+    ("fee = from the scores\nFee = from the scores", "7: fee already has a scale"),
+    ("fee = worst 2, best 4/2", "6: the worst and the best of \"fee\" are equal"),
+    ("retention = worst 0, best 0%", "6: the worst and the best of \"retention\" are equal"),
+    (
+      "fee = worst 1, best 2",
+      "6: the heading of \"fee\" says that lower is better, but its worst is 1 and its best is 2",
+    ),
+    (
+      "retention = best 0, worst 9%",
+      "6: the heading of \"retention\" says that higher is better, but its worst is 9% and its best is 0",
+    ),
+    (
+      "retention = worst 60, best 100%",
+      "6: \"retention\" has both 60 and 100%, so give all of its scores and ends a %, or none",
+    ),
+    (
+      "retention = from the scores\n[scales]\nfee = from the scores\n# days\n",
+      "8: days has no scale, so give every criterion one, or none",
+    ),
+    ("days = from the scores", "6: fee has no scale, so give every criterion one, or none"),
+  )
+
+  expect mistake_in(in_own_units + lines) == expected
+}
+
+test "a scale doesn't settle a doubtful heading" {
+  file = "[scores]\nx, rank (1 = best)\nAcme, 1\n[scales]\nrank (1 = best) = worst 9, best 1"
+  expect mistake_in(file).starts_with("2: if lower is better, end")
+}
+
+test "ends are refused exactly when they differ about % from each other or their column" {
+  has_percent = [each(false, true), each(false, true), each(false, true)]
+  [worst, best, score] = List.filled_by(3, at => Score {
+    amount: each([Amount.zero, [Amount.negative, Amount.whole, Amount.decimal][at]]),
+    has_percent: has_percent[at],
+  }) else panic("there are three")
+
+  if worst.amount.is_zero and best.amount.is_zero { return }
+
+  message = mistake_in(
+    "[scores]\nx, rate\nAcme, 0\nBolt, {score.written()}\n"
+      + "[scales]\nrate = worst {worst.written()}, best {best.written()}"
+  )
+
+  if is_mixed([[worst, worst], [best, best], [score, score]], 0) {
+    expect message.starts_with("6: \"rate\" has both ")
+  } else {
+    expect message == "none"
+  }
+}
+
+test "damaged scales don't make it panic" (position: u16, new_byte: u8?) {
+  scales = "fee = worst 2, best 1\ndays = from the scores\nretention = best 9%, worst 0"
+  var file = copy (in_own_units + scales).bytes
+  at = Int(position) % file.size
+  if new_byte is some(byte) { file[at] = byte } else { file.truncate(at) }
+  _ = mistake_in(file.utf8_lossy())
 }

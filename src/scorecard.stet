@@ -1,15 +1,23 @@
 // What a team has entered, and the terms that the claims about it use.
 import big { Integer }
 import ./fraction { Fraction, integer }
+import ./scale { Scale }
 import ./search { find_weights, meets, none_negative }
 import ./weights { Row, Weights, add_multiple, weighed }
 
 // Which scores are better.
 pub type Direction = lower | higher
 
-pub data Criterion { name: Text, direction: Direction }
+// Either all of a scorecard's criteria have a scale, or none has.
+pub data Criterion { name: Text, direction: Direction, scale: Scale? = none }
 
-// Higher is always better here: where lower is better, the scores have been negated.
+// What a score adds to an option's total, before it's weighted.
+pub fn Criterion.counted(self, score: Fraction) -> Fraction {
+  if @scale is some(scale) { return scale.points(score).value }
+  if @direction is :lower { score.neg() } else { score }
+}
+
+// Higher is always better here, since these are the scores as they're counted.
 pub data Option { name: Text, scores: Row }
 
 // One line of the agreement. It holds when none of its rows has a negative total.
