@@ -143,9 +143,9 @@ pub fn parse(text: Str) -> Fraction? {
 const shown_places = 2
 
 // Returns the number rounded to `shown_places`, and whether that's its exact value.
-fn Fraction.decimal(self) -> (Text, Bool) {
+fn Fraction.decimal(self, rounding: Round = :half_even) -> (Text, Bool) {
   scaled = @numerator.mul(integer(10).pow(shown_places))
-  rounded = scaled.div_rounded(@denominator, :half_even) else panic("a denominator is positive")
+  rounded = scaled.div_rounded(@denominator, rounding) else panic("a denominator is positive")
   digits = rounded.abs().decimal().pad_start(shown_places + 1, '0')
   point = digits.size - shown_places
   sign = if @sign() < 0 { "-" } else { "" }
@@ -163,6 +163,12 @@ fn Fraction.decimal(self) -> (Text, Bool) {
 pub fn Fraction.as_number(self) -> Text {
   (decimal, is_exact) = @decimal()
   if is_exact { decimal } else { "{@numerator}/{@denominator} (~{decimal})" }
+}
+
+// Returns "7.25", or only the rounded value if it needs more places, as in "~7.33".
+pub fn Fraction.as_short_number(self) -> Text {
+  (decimal, is_exact) = @decimal(:half_up)
+  if is_exact { decimal } else { "~{decimal}" }
 }
 
 // Returns the exact value, as in "12.5%" or "1/3 (~33.33%)".

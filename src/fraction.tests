@@ -30,6 +30,18 @@ test "a rounded number is marked, and follows the exact one" {
   expect ratio(1, 1_000_000).as_share() == "1/1000000 (~0%)"
 }
 
+test "a short number is exact, or else only rounded, with halves going up" {
+  expect ratio(155, 2).as_short_number() == "77.5"
+  expect ratio(200, 3).as_short_number() == "~66.67"
+  expect ratio(25, 8).as_short_number() == "~3.13"
+  expect ratio(70_001, 1000).as_short_number() == "~70"
+  expect ratio(99_995, 1000).as_short_number() == "~100"
+  expect ratio(1, 800).as_short_number() == "~0"
+
+  // Without scales, and for weights, halves still go to the even digit.
+  expect ratio(25, 8).as_number() == "25/8 (~3.12)" and ratio(1, 32).as_share() == "1/32 (~3.12%)"
+}
+
 test "what's shown reads back as the same number" (above: i32, below: u16) {
   number = ratio(above, Int(below) + 1)
   expect parse(number.as_number().cut(' ').0) == number

@@ -16,6 +16,11 @@ import ./report
 // Acme,   9,     4,                      5
 // Bolt,   3,     5,                      8
 //
+// [scales]
+// speed = from the scores
+// cost = worst 10, best 0
+// quality = worst 0, best 10
+//
 // [agreed]
 // quality >= 2 * speed
 // 20% <= cost <= 50%

@@ -3,6 +3,8 @@ import server/scenarios { CommandResult, run_command, start_command, write_file 
 
 const example: [u8] = embed "../examples/agencies.txt"
 const example_report: [u8] = embed "../examples/agencies.report"
+const own_units: [u8] = embed "../examples/own_units.txt"
+const own_units_report: [u8] = embed "../examples/own_units.report"
 
 fn with_tool(scene: fn()) {
   scenarios.run(main, autostart: false, () => {
@@ -263,5 +265,201 @@ test "reads a quoted #, a comment, and zeros with or without a %" with scenarios
     """
   with_tool(() => {
     expect run_command("", input: input) == CommandResult { stdout }
+  })
+}
+
+test "reports on a scorecard in dollars, days, marks and rates" with scenarios {
+  with_tool(() => {
+    expect run_command("", input: own_units.utf8_lossy())
+      == CommandResult { stdout: own_units_report.utf8_lossy() }
+  })
+}
+
+test "shows capped points, and ends that come from the scores" with scenarios {
+  input = """
+    [scales]
+    Cover = From  the scores
+    quality = from the scores
+    FEE = Worst 25000, best 15000
+    [scores]
+    agency, fee, quality, cover
+    Alder, 18000, 8, 3
+    Birch, 14000, 7, 3
+    Cedar, 26000, 5, 3
+    [agreed]
+    cover = 10%
+    [current]
+    fee = 30%
+    quality = 60%
+    cover = 10%
+    """
+  stdout = """
+    Would other weights change it? Yes.
+    Alder leads at the current weights.
+
+    How the scores count
+      fee      lower is better   0 points at 25000, 100 at 15000
+      quality  higher is better  0 points at 5, 100 at 8, from the scores
+      cover    higher is better  100 points for all, from the scores
+
+    Points
+             fee           quality  cover
+      Alder  70            100      100
+      Birch  100 (capped)  ~66.67   100
+      Cedar  0 (capped)    0        100
+
+    Current weights
+      fee  quality  cover
+      30%  60%      10%
+
+    Ranking at the current weights
+      1.  Alder  91
+      2.  Birch  80
+      3.  Cedar  10
+
+    Smallest shift that dethrones Alder
+      Move 33/190 (~17.37%) of the weight, and Birch draws level.
+      Any further step toward the last row puts it ahead of Alder.
+
+             fee                quality             cover  Alder   Birch
+      now    30%                60%                 10%    91      80
+      shift  +33/190 (~17.37%)  -33/190 (~-17.37%)  0%
+      level  9/19 (~47.37%)     81/190 (~42.63%)    10%    ~85.79  ~85.79
+      ahead  90%                0%                  10%    73      100
+
+    Who can win
+                      fee  quality  cover
+      Alder  wins at  0%   90%      10%
+      Birch  wins at  90%  0%       10%
+
+    Who is ruled out
+      Cedar  always trails Birch
+
+    Who always beats whom
+      Alder  always beats  Cedar
+      Birch  always beats  Cedar
+
+    The acceptable weights have 2 corners
+      fee  quality  cover  first there
+      90%  0%       10%    Birch
+      0%   90%      10%    Alder
+
+    """
+  with_tool(() => {
+    expect run_command("", input: input) == CommandResult { stdout }
+  })
+}
+
+test "shows ends as typed, and ranks by exact totals that it shows rounded" with scenarios {
+  input = """
+    [scores]
+    agency, days (lower is better), 30-60 day fill
+    Alder, 20.0, 50%
+    Birch, 52, 80%
+    Cedar, 51, 0
+    Dover, 20, 0.001%
+    [scales]
+    days = from the scores
+    30-60 day fill = worst 0, best 80%
+    [agreed]
+    30-60 day fill >= 70% - 1 * days
+    days <= 75%
+    [current]
+    days = 1
+    30-60 day fill = 1
+    """
+  stdout = """
+    Would other weights change it? Yes.
+    Alder leads at the current weights.
+
+    How the scores count
+      days            lower is better   0 points at 52, 100 at 20.0, from the scores
+      30-60 day fill  higher is better  0 points at 0, 100 at 80%
+
+    Points
+             days   30-60 day fill
+      Alder  100    62.5
+      Birch  0      100
+      Cedar  ~3.13  0
+      Dover  100    ~0
+
+    Current weights
+      days  30-60 day fill
+      50%   50%
+
+    Ranking at the current weights
+      1.  Alder  81.25
+      2.  Dover  ~50
+      3.  Birch  50
+      4.  Cedar  ~1.56
+
+    Smallest shift that dethrones Alder
+      Move 5/22 (~22.73%) of the weight, and Birch draws level.
+      Any further step toward the last row puts it ahead of Alder.
+
+             days              30-60 day fill   Alder   Birch
+      now    50%               50%              81.25   50
+      shift  -5/22 (~-22.73%)  +5/22 (~22.73%)
+      level  3/11 (~27.27%)    8/11 (~72.73%)   ~72.73  ~72.73
+      ahead  0%                100%             62.5    100
+
+    Who can win
+                      days                 30-60 day fill
+      Alder  wins at  79999/159999 (~50%)  80000/159999 (~50%)
+      Birch  wins at  0%                   100%
+
+    Who is ruled out
+      Cedar  always trails Alder
+      Dover  always trails Alder
+
+    Who always beats whom
+      Alder  always beats  Cedar and Dover
+      Birch  always beats  Cedar
+      Dover  always beats  Cedar
+
+    The acceptable weights have 2 corners
+      days  30-60 day fill  first there
+      75%   25%             Alder
+      0%    100%            Birch
+
+    """
+  with_tool(() => {
+    expect run_command("", input: input) == CommandResult { stdout }
+  })
+}
+
+const fee_and_retention = """
+  [scores]
+  agency, fee (lower is better), retention
+  Alder, 18000, 91%
+  Birch, 22000, 70%
+  [scales]
+
+  """
+
+test "refuses a mistake in the scales, even if the preferences are contradictory too"
+    with scenarios {
+  (rest, message) = each(
+    (
+      "fee = worst 15000, best 25000\nretention = from the scores",
+      "line 6: the heading of \"fee\" says that lower is better, "
+        + "but its worst is 15000 and its best is 25000",
+    ),
+    (
+      "fee = worst 25000, best 15000\nretention = worst 60, best 100",
+      "line 7: \"retention\" has both 60 and 91%, so give all of its scores and ends a %, or none",
+    ),
+    (
+      "fee = from the scores\n[agreed]\nfee >= 60%\nretention >= 60%",
+      "line 6: retention has no scale, so give every criterion one, or none",
+    ),
+    (
+      "retention = worst 0, best 100%\nfee = worst 20000, best 20000.0",
+      "line 7: the worst and the best of \"fee\" are equal",
+    ),
+  )
+
+  with_tool(() => {
+    expect run_command("", input: "{fee_and_retention}{rest}\n") == refused(message)
   })
 }

@@ -147,6 +147,17 @@ fn Entry.counted(self, criteria: [Criterion]) -> List<Fraction> {
   List.filled_by(criteria.size, at => criteria[at].counted(@scores[at].value))
 }
 
+fn Entry.capped(self, criteria: [Criterion]) -> List<Size> {
+  var capped = List<Size>()
+  for at, criterion in criteria {
+    if criterion.scale is some(scale) and scale.points(@scores[at].value).is_capped {
+      capped.push(at)
+    }
+  }
+
+  capped
+}
+
 fn tabulate(criteria: [Criterion], entries: [Entry]) -> Table {
   // Each score is counted as the table's own criteria say, and the report prints those.
   claim result.criteria == criteria and result.options.size == entries.size
@@ -168,6 +179,7 @@ fn tabulate(criteria: [Criterion], entries: [Entry]) -> Table {
   options = entries.map(entry => Option {
     name: entry.name,
     scores: fraction.scale_up(entry.counted(criteria), denominator),
+    capped: entry.capped(criteria),
   })
 
   Table { criteria, options, denominator }

@@ -2,9 +2,11 @@
 import unicode
 import ./analysis { Findings, Leader, Outcome }
 import ./conflicts { Conflict }
+import ./fraction { Fraction }
 import ./matchups { Matchup }
 import ./nearest { share_moved }
 import ./ranking { rank }
+import ./scale { Ends, Scale }
 import ./scorecard { Criterion, Preference, Scorecard }
 import ./shifts { Shift }
 import ./standings { Standing }
@@ -21,6 +23,12 @@ fn table_or_nobody(rows: [Cells]) -> Text {
 }
 
 fn shares(weights: Weights) -> Cells { weights.shares().map(share => share.as_share()) }
+
+// Scales make fractions that are too long to read.
+fn total(card: Scorecard, option: Size, weights: Weights) -> Text {
+  exact = card.total(option, weights)
+  if card.has_scales() { exact.as_short_number() } else { exact.as_number() }
+}
 
 // Puts a name in quotes if it could be taken for a list, or for a name that's in quotes.
 fn as_item(name: Str) -> Text {
@@ -85,7 +93,7 @@ fn shift_section(card: Scorecard, current: Weights, leader: Size, shift: Shift) 
   var rows: List<Cells> = [[""] + card.criterion_names() + [name, rival]]
   for at, (label, weights) in stages {
     if at == 1 and amount.sign() > 0 { rows.push(["shift"] + changes(current, weights)) }
-    totals = [leader, shift.rival].map(option => card.total(option, weights).as_number())
+    totals = [leader, shift.rival].map(option => total(card, option, weights))
     rows.push([label] + shares(weights) + totals)
   }
 
@@ -114,9 +122,40 @@ fn leader_section(card: Scorecard, findings: Findings, leader: Leader) -> Text {
     + "  No acceptable weights put anyone ahead of it{exception}.\n"
 }
 
+fn ends_in_words(ends: Ends) -> Text { "0 points at {ends.worst.text}, 100 at {ends.best.text}" }
+
+fn scale_in_words(scale: Scale) -> Text {
+  match scale {
+    :given(ends) => ends_in_words(ends)
+    :from_scores(ends) => "{ends_in_words(ends)}, from the scores"
+    :flat => "100 points for all, from the scores"
+  }
+}
+
 fn directions_section(criteria: [Criterion]) -> Text {
-  rows: List<Cells> = criteria.map(each => [each.name, "{each.direction.name} is better"])
+  var rows = List<Cells>()
+  for criterion in criteria {
+    var row: Cells = [criterion.name, "{criterion.direction.name} is better"]
+    if criterion.scale is some(scale) { row.push(scale_in_words(scale)) }
+    rows.push(row)
+  }
+
   "How the scores count\n{indented_table(rows)}"
+}
+
+fn points_section(card: Scorecard) -> Text {
+  var rows: List<Cells> = [[""] + card.criterion_names()]
+  for option in card.options {
+    var row: Cells = [option.name]
+    for at, score in option.scores {
+      points = Fraction(score, card.denominator).as_short_number()
+      row.push(if option.capped.has(at) { "{points} (capped)" } else { points })
+    }
+
+    rows.push(row)
+  }
+
+  "Points\n{indented_table(rows)}"
 }
 
 fn current_weights_section(card: Scorecard, current: Weights) -> Text {
@@ -138,8 +177,7 @@ fn current_weights_section(card: Scorecard, current: Weights) -> Text {
 fn ranking_section(card: Scorecard, current: Weights) -> Text {
   var rows = List<Cells>()
   for each in rank(card, current) {
-    total = card.total(each.option, current).as_number()
-    rows.push(["{each.place}.", card.options[each.option].name, total])
+    rows.push(["{each.place}.", card.options[each.option].name, total(card, each.option, current)])
   }
 
   "Ranking at the current weights\n{indented_table(rows)}"
@@ -194,13 +232,10 @@ fn corners_section(card: Scorecard, corners: [Weights]) -> Text {
 }
 
 fn findings_sections(card: Scorecard, findings: Findings) -> List<Text> {
-  var sections: List<Text> = [
-    headline(card, findings.leaders),
-    directions_section(card.criteria),
-    current_weights_section(card, findings.current),
-    ranking_section(card, findings.current),
-  ]
-
+  var sections: List<Text> = [headline(card, findings.leaders), directions_section(card.criteria)]
+  if card.has_scales() { sections.push(points_section(card)) }
+  sections.push(current_weights_section(card, findings.current))
+  sections.push(ranking_section(card, findings.current))
   for leader in findings.leaders { sections.push(leader_section(card, findings, leader)) }
   sections.push(standings_section(card, findings.standings))
   sections.push(matchups_section(card, findings.matchups))

@@ -17,8 +17,9 @@ pub fn Criterion.counted(self, score: Fraction) -> Fraction {
   if @direction is :lower { score.neg() } else { score }
 }
 
-// Higher is always better here, since these are the scores as they're counted.
-pub data Option { name: Text, scores: Row }
+// Higher is always better here, since these are the scores as they're counted. `capped` has
+// the criteria on which its score is beyond an end of the scale.
+pub data Option { name: Text, scores: Row, capped: List<Size> = [] }
 
 // One line of the agreement. It holds when none of its rows has a negative total.
 pub data Preference { line: Int, text: Text, rows: List<Row> }
@@ -50,6 +51,10 @@ pub spec fn Scorecard.is_first(self, option: Int, weights: Weights) -> Bool {
 }
 
 pub fn Scorecard.criterion_names(self) -> List<Text> { @criteria.map(criterion => criterion.name) }
+
+pub fn Scorecard.has_scales(self) -> Bool {
+  @criteria.any(criterion => criterion.scale is not none)
+}
 
 pub fn Scorecard.all_options(self) -> List<Size> {
   claim result.size == @options.size and every at, option in result { option == at }
@@ -120,7 +125,7 @@ pub fn Scorecard.broken_by(self, weights: Weights) -> List<Preference> {
   @preferences.filter(preference => not meets(weights, @criteria.size, preference.rows, []))
 }
 
-// An option's weighted total, in the units that its scores were entered in.
+// An option's weighted total, in points, or else in the units that its scores were entered in.
 pub fn Scorecard.total(self, option: Size, weights: Weights) -> Fraction {
   claim result.is_ratio(@points(option, weights), weights.whole.value() * @denominator.value())
 
