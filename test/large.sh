@@ -27,3 +27,17 @@ grep -qx 'The acceptable weights have 5,544 corners' out
 
 # Every option is either a possible winner or ruled out.
 test "$(grep -cE '  (wins at|at best ties, at|always trails) ' out)" = 100
+
+# Scales from the scores give each column its own denominator, so the fractions are much longer.
+awk 'BEGIN {
+  print "[scales]"
+  for (c = 1; c <= 12; c++) printf "c%d = from the scores\n", c
+}' >> card
+
+"$PROGRAM" card > out
+
+grep -qx 'The acceptable weights have 5,544 corners' out
+test "$(grep -cE '  (wins at|at best ties, at|always trails) ' out)" = 100
+
+# Every option has a row of twelve points figures, and none is a fraction or capped.
+test "$(grep -cE '^  agency [0-9]+( +~?[0-9.]+){12}$' out)" = 100
