@@ -12,6 +12,10 @@ pub spec fn Fraction.is_ratio(self, above: Int, below: Int) -> Bool {
   below > 0 and @numerator.value() * below == above * @denominator.value()
 }
 
+pub spec fn Fraction.is_at_most(self, other: Fraction) -> Bool {
+  @numerator.value() * other.denominator.value() <= other.numerator.value() * @denominator.value()
+}
+
 pub fn integer(n: Int) -> Integer { Integer.from_int(n) }
 
 pub fn gcd(a: Integer, b: Integer) -> Integer {
@@ -71,6 +75,8 @@ pub fn Fraction.sub(self, other: Fraction) -> Fraction {
 
 pub fn Fraction.div(self, other: Fraction) -> Fraction {
   require other.sign() != 0
+  claim result.numerator.value() * @denominator.value() * other.numerator.value()
+    == @numerator.value() * other.denominator.value() * result.denominator.value()
 
   above = @numerator.mul(other.denominator)
   Fraction(
@@ -85,6 +91,8 @@ pub fn Fraction.sign(self) -> Int { @numerator.sign() }
 
 // Returns -1, 0 or 1, as this is less than, equal to or greater than `other`.
 pub fn Fraction.compare(self, other: Fraction) -> Int {
+  claim (result <= 0) == @is_at_most(other) and (result >= 0) == other.is_at_most(self)
+
   @numerator.mul(other.denominator).compare(other.numerator.mul(@denominator))
 }
 

@@ -148,6 +148,11 @@ fn Entry.counted(self, criteria: [Criterion]) -> List<Fraction> {
 }
 
 fn Entry.capped(self, criteria: [Criterion]) -> List<Size> {
+  require @scores.size == criteria.size
+  claim every at, criterion in criteria {
+    result.has(at) == (criterion.scale is some(scale) and scale.points(@scores[at].value).is_capped)
+  }
+
   var capped = List<Size>()
   for at, criterion in criteria {
     if criterion.scale is some(scale) and scale.points(@scores[at].value).is_capped {

@@ -10,6 +10,7 @@ pub type Direction = lower | higher
 
 // Either all of a scorecard's criteria have a scale, or none has.
 pub data Criterion { name: Text, direction: Direction, scale: Scale? = none }
+  where scale is not some(its_scale) or its_scale.fits(direction)
 
 // What a score adds to an option's total, before it's weighted.
 pub fn Criterion.counted(self, score: Fraction) -> Fraction {
