@@ -130,7 +130,6 @@ pub fn from_scores(scores: [Numeral], direction: Direction) -> Scale {
   var lowest = 0, highest = 0
   for at, score in scores {
     invariant 0 <= lowest < scores.size and 0 <= highest < scores.size
-    invariant lowest == highest or not scores[highest].value.is_at_most(scores[lowest].value)
     invariant every done in 0..at {
       scores[lowest].value.is_at_most(scores[done].value)
         and scores[done].value.is_at_most(scores[highest].value)

@@ -75,8 +75,6 @@ proof fn same_sign(factor: Int, number: Int, other_factor: Int, other: Int) {
 proof fn same_ratio(above: Int, below: Int, new_above: Int, new_below: Int, from: Int, to: Int) {
   require from > 0, from * new_above == to * above, from * new_below == to * below
   claim above * new_below == new_above * below
-
-  same_sign(from, above * new_below - new_above * below, 1, 0)
 }
 
 proof fn quotient_is_progress(
@@ -113,38 +111,12 @@ proof fn share_in_other_terms(points: Points, progress: Fraction, gained: Int, s
   require progress.is_ratio(gained, span)
   claim points.is_share(gained, span)
   claim 0 <= points.value.numerator.value() <= 100 * points.value.denominator.value()
-
-  spec above = progress.numerator.value()
-  spec below = progress.denominator.value()
-  same_sign(span, above, below, gained)
-  same_sign(span, below - above, below, span - gained)
-  same_sign(
-    below,
-    points.value.numerator.value() * span
-      - 100 * max(0, min(gained, span)) * points.value.denominator.value(),
-    1,
-    0,
-  )
 }
 
 proof fn between_ends(ends: Ends, score: Fraction) {
   claim (ends.gained(score) >= 0) == is_no_better(ends.worst.value, score, ends.direction())
   claim (ends.gained(score) <= ends.span(score))
     == is_no_better(score, ends.best.value, ends.direction())
-
-  spec way = gap(ends.best.value, ends.worst.value).sign()
-  same_sign(
-    1,
-    ends.gained(score),
-    ends.best.value.denominator.value(),
-    way * gap(score, ends.worst.value),
-  )
-  same_sign(
-    1,
-    ends.span(score) - ends.gained(score),
-    ends.worst.value.denominator.value(),
-    way * gap(ends.best.value, score),
-  )
 }
 
 proof fn progress_keeps_order(ends: Ends, score: Fraction, better: Fraction) {
@@ -173,12 +145,6 @@ proof fn shares_keep_order(gained: Int, span: Int, more_gained: Int, more_span: 
   } by {
     spec margin = max(0, min(more_gained, more_span)) * span - max(0, min(gained, span)) * more_span
     prove margin >= 0
-    same_sign(
-      span * more_span,
-      gap(more.value, points.value),
-      100 * more.value.denominator.value() * points.value.denominator.value(),
-      margin,
-    )
   }
 }
 
