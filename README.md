@@ -30,7 +30,8 @@ This is [examples/agencies.txt](examples/agencies.txt):
     cost = 25%
     quality = 60%
 
-- **[scores]** has a row of headings, and a row for each option, separated by commas or by tabs. Put a name in quotes if it has a comma, or if it's an option's and begins with `#`, as `"#1 Staffing"` does. Higher is better, unless a heading ends with `(lower is better)`. If a heading's words leave that in doubt, you're asked to end it with that or with `(higher is better)`. Scores are used as they are, so put them all on one scale. In one column, either every score has a `%` or none has, though a zero may be written either way.
+- **[scores]** has a row of headings, and a row for each option, separated by commas or by tabs. Put a name in quotes if it has a comma, or if it's an option's and begins with `#`, as `"#1 Staffing"` does. Higher is better, unless a heading ends with `(lower is better)`. If a heading's words leave that in doubt, you're asked to end it with that or with `(higher is better)`. Without [scales], scores are used as they are, so put them all on one scale. In one column, either every score has a `%` or none has, though a zero may be written either way.
+- **[scales]** is optional, and lets each criterion be [scored in its own units](#scores-in-their-own-units).
 - **[agreed]** is optional. Each line compares sums of weights with `>=`, `<=` or `=`, as in `speed + cost <= 60%` or `quality >= cost + 5%`. Write a range as `20% <= cost <= 30%`, since `20%-30%` is refused. So is any minus sign that touches a number on both sides, as in `quality = 1-2 * speed`, so put spaces around one that subtracts. Weights are never negative, and add up to 100%.
 - **[current]** is optional, and has the weights in use today, as percentages or as proportions such as 1, 2 and 4. Without it, weights in the middle of the acceptable ones are used.
 - A number may look like `7`, `0.25`, `1/3` or `12.5%`. A `#` that stands alone begins a comment.
@@ -70,6 +71,37 @@ Here is part of [the report on that scorecard](examples/agencies.report). A numb
 
 Check "How the scores count" first, since a heading such as `cost` over prices counts higher as better. A shift's size is the share of all the weight that changes hands. A winner's weights are ones that give it its widest lead. An option that can only share first place is listed with "at best ties".
 
+## Scores in their own units
+
+If a scorecard mixes dollars, days, marks and rates, the largest numbers swamp the rest. A [scales] section, anywhere in the file, turns each score into points. [examples/own_units.txt](examples/own_units.txt) is a whole scorecard with one, and has [its report](examples/own_units.report) beside it.
+
+    [scales]
+    fee = worst 25000, best 15000
+    quality = from the scores
+    cover = from the scores
+
+- Give every criterion a scale, or none. Every answer is then as if you had typed the exact points as higher-is-better scores.
+- A score at the worst end is 0 points, at the best end 100, and between them in exact proportion. One beyond an end counts as that end, and is "capped".
+- The two ends may come in either order, and have a `%` if their column does. They set the direction: lower is better when best is below worst. The heading needn't say so, but it mustn't say the opposite.
+- `from the scores` takes the column's own worst and best, in the heading's direction, so a fee needs `(lower is better)`. If all the scores are equal, each gets 100.
+
+**With `from the scores`, adding an option can reorder the others,** and so can removing one. A new worst or best score moves an end, which changes the other options' points. Give the ends yourself if the list of options may change.
+
+The report shows the ends, and everyone's points:
+
+    How the scores count
+      fee      lower is better   0 points at 25000, 100 at 15000
+      quality  higher is better  0 points at 5, 100 at 8, from the scores
+      cover    higher is better  100 points for all, from the scores
+
+    Points
+             fee           quality  cover
+      Alder  70            100      100
+      Birch  100 (capped)  ~66.67   100
+      Cedar  0 (capped)    0        100
+
+With scales, points and totals that aren't exact to two decimals are shown only rounded. Weights and shifts stay exact, and places and ties go by the exact values.
+
 ## What's proved, checked and tested
 
 The proofs start from the scorecard once it has been read into numbers, and end at the exact values that the report is made from. They cover every run that finishes, and don't say that a run does. The main claims are on `analyze`, in src/analysis.stet.
@@ -77,7 +109,10 @@ The proofs start from the scorecard once it has been read into numbers, and end 
 **Proved:**
 - No weighting has a negative weight, and each adds up to exactly one.
 - The list of corners has every corner once, and nothing else. A corner is an acceptable weighting that's pinned down by its zeros and by the preferences that it only just meets. No acceptable weights break a limit that all the listed corners meet.
-- Each score is kept at its exact value, and is negated exactly when its criterion is recorded as "lower is better". That claim is on `tabulate`, in src/reader.stet. Reading a direction from its heading, and printing the recorded one, are only tested.
+- A score with no scale is kept at its exact value, and is negated exactly when its criterion is recorded as "lower is better". One with a scale is counted as its exact points. That claim is on `tabulate`, in src/reader.stet. Reading a direction from its heading, and printing the recorded one, are only tested.
+- Points are from 0 to 100, in exact proportion between the ends, and a score is capped exactly when it's beyond an end. A better score, in the direction of its scale, never gets fewer. These claims and the next two are in src/scale.stet and src/proofs/scale.stet.
+- Restating a score and its two ends in other units, or adding one amount to all three, doesn't change its points, whether it's capped, or the direction. That the whole report stays the same is only tested.
+- Ends from the scores are the column's own worst and best, and there are none exactly when its scores are all equal, which gives each 100.
 - The options that are called first under a weighting are exactly those with the highest total. The ranking has every option once, in order, and an option's place is one more than the number that are ahead of it.
 - Each weight and total has its exact value, and a shift's size is the share of the weight that changes hands.
 - The lines that the current weights are said to break are exactly those that they do break. If the scorecard has current weights, those are the ones that are used.
@@ -90,8 +125,11 @@ The proofs start from the scorecard once it has been read into numbers, and end 
 - At the reported shift a rival has caught up, there are acceptable weights that put it ahead, and no smaller acceptable shift puts anyone ahead. Any rival that's earlier in the file needs a larger shift, or can't get ahead at all. A leader that's called safe is first under every acceptable weighting.
 - The weights that stand in for missing current ones are acceptable, and rounding them doesn't change who's first.
 
+It's also checked on every run that a criterion's scale runs in the direction that's recorded for the report.
+
 **Only tested:**
 - Reading the scorecard. Generated preferences, with chains, every comparison, subtraction and lone numbers, are compared with what their words mean. So are generated headings that say which scores are better, and tables in generated layouts. Generated ranges, lone numbers above 1, columns that mix `%`, and rows with a `#` in front are checked to be refused, and their harmless neighbors to be read.
+- Reading [scales], its refusals, and which of several equal scores is shown as an end. Generated scorecards with scales are typed out, and their printed ends and points are compared with a plain model's. Each report is also compared with the one on the same scorecard in other units, and with the one on its exact points typed as scores.
 - Writing the report: its words, its digits, which value goes in which cell, and a shift's row of changes. Generated scorecards of three criteria and up to five options are typed out, and their reports are read back and checked against the typed words.
 - That the program finishes without a panic, which includes that the solver's evidence always passes.
 - That a winner's lead is its widest, that no rival could be left out of those that rule an option out, and that the stand-in weights are in the middle.
@@ -99,6 +137,6 @@ The proofs start from the scorecard once it has been read into numbers, and end 
 
 ## Size
 
-There's no fixed limit. A scorecard of 20 options and 6 criteria takes a few hundredths of a second, and 1,000 options with 8 criteria take 20 to 30 seconds. Every corner is listed, and their number can grow very fast: a floor and a ceiling on each of 12 criteria can make 5,544, and on each of 16 can make 102,960, which takes about 45 seconds and 300 MB.
+There's no fixed limit. A scorecard of 20 options and 6 criteria takes a few hundredths of a second, and 1,000 options with 8 criteria take 20 to 30 seconds, or about 100 with a floor and a ceiling on each. Scales from the scores make the fractions longer, which can add half as much again. Every corner is listed, and their number can grow very fast: a floor and a ceiling on each of 12 criteria can make 5,544, and on each of 16 can make 102,960, which takes about 45 seconds and 300 MB.
 
 With more than about 15 criteria, even a few corners can be slow to find. A ceiling of 6% on each of 18 criteria leaves just 306, but takes about three minutes.
