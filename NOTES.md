@@ -1,7 +1,7 @@
 # Notes
 
 ## Open questions about the spec
-None.
+- With `--round`, what should a row show if rounding would break rule 1? Under `speed >= 12.4%`, a win at 12.4% rounds to 12%, which we wouldn't accept, and a narrow win or a tie can round to a loss. For now such a row stays exact. Other whole percents, such as 13%, sometimes work, but they aren't the rounding that was asked for, so they aren't looked for.
 
 ## Rules that must always hold
 1. Every possible winner comes with weights that we'd accept, that add up to exactly one, and that put it first.
@@ -14,6 +14,7 @@ None.
 8. With scales, units don't matter. If a criterion's scores and ends are restated in other units, or one amount is added to them all, nothing in the report changes but the ends that it shows.
 9. Points are from 0 to 100, and a better score, in the direction that's reported, never gets fewer.
 10. With scales, every answer is as if the exact points had been typed as higher-is-better scores.
+11. `--round` changes nothing but the weights in "Who can win", and rule 1 holds for them as they're shown.
 
 ## Other rules that a user would notice
 - The current leader is the one at the weights in [current]. Without those, the average of the corners stands in. If its denominator is above 10,000, it's rounded to hundredths of a percent, scaled to add up to one, and moved to the nearest acceptable weights, unless that would change who's first. The rounding may split a tie below first place.
@@ -29,6 +30,8 @@ None.
 - Every report that ranks has "How the scores count" between its opening two lines and "Current weights", with a row for each criterion in the file's order. With scales, each row gives its ends too, and "Points" comes next. The report on contradictory preferences has neither.
 - A scale's ends are shown as they were typed, and one from the scores as in the first row that has that value. A score that's exactly at an end isn't capped.
 - With scales, points and totals that aren't exact to two decimals are shown only rounded, with halves rounded up. Places and ties go by the exact values, so two totals that look the same may have different places. Every other rounded number follows its exact value, and has halves rounded to even.
+- With `--round`, each weight in a row of "Who can win" is rounded down to a whole percent. The percents that are left go one each to the weights that lost the most, and to the earlier criterion where two lost the same.
+- A row is rounded only if the rounded weights are acceptable and its words stay true: "wins at" needs the option first alone, and "at best ties" needs it to share first place. Otherwise that whole row is as it is without `--round`, with no remark, and the other rows are still rounded.
 - A percentage is always hundredths, so a score of `85%` is 0.85.
 - In one column of [scores], every score has a `%` or none has. A zero may be written either way, and settles nothing. The refusal names the criterion, and the first line that differs from the column's first score that isn't zero. Different columns may differ.
 - A scale is refused if it's in neither form, is for an unknown criterion or one that already has a scale, has equal ends, or has ends that go against its heading's `(lower is better)` or `(higher is better)`. So are ends that differ about `%` from each other or from their column, where a zero again settles nothing. The refusal names the line and the criterion, even if the preferences are contradictory too.
