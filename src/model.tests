@@ -86,3 +86,12 @@ pub fn nearest_candidates(start: Triple, region: [Triple]) -> List<Triple> {
 }
 
 pub fn is_at_most(a: (Int, Int), b: (Int, Int)) -> Bool { a.0 * b.1 <= b.0 * a.1 }
+
+// Rounds any number of weights down, and adds a percent to as many as it takes, by what they lost.
+pub fn whole_percents(parts: [Int]) -> List<Int> {
+  whole = parts.sum()
+  var percents = parts.map(part => 100 * part / whole)
+  by_loss = List.filled_by(parts.size, at => at).sorted_by(at => (-(100 * parts[at] % whole), at))
+  for at in by_loss[..100 - percents.sum()] { percents[at] += 1 }
+  percents
+}

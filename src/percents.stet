@@ -1,0 +1,71 @@
+// Rounds weights to whole percents that still add up to 100.
+import big { Integer }
+import ./fraction { integer }
+import ./weights { Weights, entry }
+
+// What a weight loses by becoming its whole percent, where `exact.whole` is one percent. It's
+// negative for a weight that was rounded up.
+spec fn loss(exact: Weights, percents: [Integer], i: Int) -> Int {
+  100 * entry(exact.parts, i) - entry(percents, i) * exact.whole.value()
+}
+
+// No weight has moved by as much as a percent, so one that was whole is as it was.
+spec fn are_near(exact: Weights, percents: [Integer]) -> Bool {
+  every i in 0..exact.parts.size {
+    -exact.whole.value() < loss(exact, percents, i) < exact.whole.value()
+  }
+}
+
+// Each weight that went up would have lost more than any that didn't, or as much and is earlier.
+spec fn favor_largest_losses(exact: Weights, percents: [Integer]) -> Bool {
+  every up in 0..exact.parts.size {
+    every down in 0..exact.parts.size {
+      if loss(exact, percents, up) < 0 and loss(exact, percents, down) >= 0 {
+        spared = loss(exact, percents, up) + exact.whole.value()
+        spared > loss(exact, percents, down)
+          or (spared == loss(exact, percents, down) and up < down)
+      }
+    }
+  }
+}
+
+pub spec fn is_rounding_of(rounded: Weights, exact: Weights) -> Bool {
+  rounded.whole.value() == 100
+    and rounded.parts.size == exact.parts.size
+    and are_near(exact, rounded.parts)
+    and favor_largest_losses(exact, rounded.parts)
+}
+
+// Returns the position of the first of the largest.
+fn find_largest(numbers: [Integer]) -> Size {
+  require numbers.size > 0
+
+  var largest: Size = 0
+  for at, number in numbers {
+    if number.compare(numbers[largest]) > 0 { largest = at }
+  }
+
+  largest
+}
+
+// Rounds each weight down, and hands the percents that are left to those that lost the most.
+pub fn to_whole_percents(exact: Weights) -> Weights {
+  claim is_rounding_of(result, exact)
+
+  var percents = List<Integer>(), losses = List<Integer>(), left_over = integer(100)
+  for part in exact.parts {
+    division = part.mul_int(100).div_rem_floor(exact.whole) else panic("a whole is positive")
+    left_over = left_over.sub(division.quotient)
+    percents.push(division.quotient)
+    losses.push(division.remainder)
+  }
+
+  while left_over.sign() > 0 {
+    at = find_largest(losses)
+    percents[at] = percents[at].add_int(1)
+    losses[at] = losses[at].sub(exact.whole)
+    left_over = left_over.sub_int(1)
+  }
+
+  Weights.from_parts(percents) else panic("whole percents that add up to 100 are weights")
+}
