@@ -1,10 +1,11 @@
 // Decides whether an option can win.
+import ./percents { to_whole_percents }
 import ./scorecard { Scorecard, all_hold, rows_of }
 import ./search { all_positive, find_weights, none_negative }
 import ./weights { Row, Weights }
 
 pub type Standing =
-  | wins(Weights)  // These put it first alone, by as much as any acceptable weights do.
+  | wins(Weights)  // These put it first alone. Until they're rounded, they give its widest lead.
   | ties(Weights)  // These give it a share of first place, which is the best that it can do.
   | ruled_out(rivals: List<Size>)  // At least one of these is always ahead of it.
 
@@ -117,5 +118,44 @@ pub fn find_standing(card: Scorecard, option: Size) -> Standing {
     }
 
     rivals.push(leaders[0])
+  }
+}
+
+// Returns the options that come first under these weights, or nobody if they aren't acceptable.
+fn acceptable_leaders(card: Scorecard, weights: Weights) -> List<Size> {
+  if card.broken_by(weights).is_empty() { card.leaders(weights) } else { [] }
+}
+
+// Rounds a possible winner's weights to whole percents. They stay exact if the rounded ones would
+// break the agreement, or cost the option its win or its tie.
+pub fn round_standing(card: Scorecard, option: Size, standing: Standing) -> Standing {
+  require option < card.options.size
+  claim if is_true_standing(card, option, standing) { is_true_standing(card, option, result) }
+  claim match standing {
+    :wins(exact) => {
+      near = to_whole_percents(exact)
+      still_wins = card.accepts(near) and is_first_alone(card, option, near)
+      result is :wins(shown) and shown == if still_wins { near } else { exact }
+    }
+    :ties(exact) => {
+      near = to_whole_percents(exact)
+      still_ties = card.accepts(near) and card.is_first(option, near)
+      result is :ties(shown) and shown == if still_ties { near } else { exact }
+    }
+    :ruled_out(_) => result == standing
+  }
+
+  match standing {
+    :wins(exact) => {
+      near = to_whole_percents(exact)
+      leaders = acceptable_leaders(card, near)
+      still_wins = leaders.has(option) and leaders.all(leader => leader == option)
+      :wins(if still_wins { near } else { exact })
+    }
+    :ties(exact) => {
+      near = to_whole_percents(exact)
+      :ties(if acceptable_leaders(card, near).has(option) { near } else { exact })
+    }
+    :ruled_out(_) => standing
   }
 }
