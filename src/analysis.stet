@@ -5,7 +5,7 @@ import ./matchups { Matchup, find_matchup, is_true_matchup }
 import ./middle { find_middle }
 import ./scorecard { Scorecard }
 import ./shifts { Shift, find_smallest_shift, is_smallest_shift, shows_first_rival }
-import ./standings { Standing, find_standing, is_true_standing }
+import ./standings { Standing, find_standing, is_true_standing, round_standing }
 import ./weights { Weights }
 
 // An option that's first at the current weights. It has no shift if nobody can overtake it.
@@ -26,10 +26,13 @@ spec fn are_true_standings(card: Scorecard, standings: [Standing]) -> Bool {
     and every option, standing in standings { is_true_standing(card, option, standing) }
 }
 
-fn all_standings(card: Scorecard) -> List<Standing> {
+fn all_standings(card: Scorecard, should_round: Bool) -> List<Standing> {
   claim are_true_standings(card, result)
 
-  card.all_options().map(option => find_standing(card, option))
+  card.all_options().map(option => {
+    exact = find_standing(card, option)
+    if should_round { round_standing(card, option, exact) } else { exact }
+  })
 }
 
 spec fn are_true_matchups(card: Scorecard, matchups: [List<Matchup>]) -> Bool {
@@ -67,7 +70,8 @@ fn all_leaders(card: Scorecard, current: Weights) -> List<Leader> {
     .map(option => Leader { option, shift: find_smallest_shift(card, current, option) })
 }
 
-pub fn analyze(card: Scorecard) -> Outcome {
+// With `should_round`, the possible winners' weights are whole percents wherever they can be.
+pub fn analyze(card: Scorecard, should_round: Bool = false) -> Outcome {
   // Nothing is ranked unless some weights are acceptable, and otherwise a conflict is named.
   claim (result is :ranked(_)) == any weights: Weights { card.accepts(weights) }
   claim if result is :contradictory(conflicts) {
@@ -96,7 +100,7 @@ pub fn analyze(card: Scorecard) -> Outcome {
     corners,
     current,
     leaders: all_leaders(card, current),
-    standings: all_standings(card),
+    standings: all_standings(card, should_round),
     matchups: all_matchups(card),
   })
 }

@@ -1,4 +1,4 @@
-// reweigh [FILE]
+// reweigh [--round] [FILE]
 //
 // Exits with 1 if the preferences are contradictory, with 2 if the scorecard can't be read, and
 // with 3 if the report can't be written.
@@ -31,9 +31,12 @@ import ./report
 // quality = 60%
 data Arguments {
   file: cli.FileOrDash?,  // the scorecard (default: standard input)
+  // round "Who can win" to whole percents (a row stays exact if rounding would break the agreement,
+  // or lose its win or tie)
+  should_round: Bool,
 }
 
-Arguments is cli.Cli { file as "FILE" }
+Arguments is cli.Cli { file as "FILE", should_round as "--round" }
 
 fn stop(exit_code: u8, message: Str) -> u8 {
   io.report(exit_code, "reweigh: {system.unquoted_line(message)}")
@@ -48,7 +51,7 @@ fn main() -> u8 {
     return stop(2, "{place}{mistake.message}")
   }
 
-  outcome = analysis.analyze(card)
+  outcome = analysis.analyze(card, arguments.should_round)
   io.with_stdout(add => add(report.write(card, outcome))) catch e {
     return stop(3, "the report is incomplete: {e}")
   }
