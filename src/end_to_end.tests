@@ -2,7 +2,7 @@
 import ./analysis
 import ./helpers { Start }
 import ./model { Triple, dot, minus }
-import ./printed { Cells, Ratio, under }
+import ./printed { Cells, Ratio, under, without }
 import ./reader
 import ./report
 import ./typed { Number, Typed }
@@ -55,9 +55,9 @@ fn Draft.written(self) -> Text {
   file
 }
 
-fn Draft.report(self) -> Text {
+fn Draft.report(self, should_round: Bool = false) -> Text {
   card = reader.read(@written())
-  report.write(card, analysis.analyze(card))
+  report.write(card, analysis.analyze(card, should_round))
 }
 
 // Higher is better in these.
@@ -151,6 +151,23 @@ test "the printed winners, corners and contradictions fit the typed scorecard" (
   if corners.is_empty() { return draft.check_conflicts(text) }
   draft.check_standings(text)
   draft.check_corners(text, corners)
+}
+
+test "rounded winners still fit the typed scorecard, and nothing else changes" (draft: Draft) {
+  (exact, rounded) = (draft.report(), draft.report(should_round: true))
+  expect without(rounded, ["Who can win"]) == without(exact, ["Who can win"])
+  if corners_of(draft.agreed()).is_empty() { return }
+  draft.check_standings(rounded)
+
+  expected = under(exact, "Who can win")[1..].map(row => {
+    percents = model.whole_percents(printed.weights(row[2..]))
+    point = [percents[0], percents[1], percents[2]]
+    first = draft.first_at(point)
+    is_true = if row[1] == "wins at" { first == [row[0]] } else { first.has(row[0]) }
+    if is_true and draft.accepts(point) { row[..2] + percents.map(each => "{each}%") } else { row }
+  })
+
+  expect under(rounded, "Who can win")[1..] == expected
 }
 
 // Returns the current weights that were printed.

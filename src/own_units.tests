@@ -1,7 +1,7 @@
 // Types a generated scorecard that has scales, and checks its report against a plain model.
 import ./analysis
 import ./helpers { Small, Start }
-import ./printed { Cells, Ratio, under }
+import ./printed { Cells, Ratio, under, without }
 import ./reader
 import ./report
 
@@ -37,6 +37,7 @@ data Draft {
   others: List<[Mark; 3]>,
   agreed: List<[Small; 3]>,
   current: Start?,
+  should_round: Bool,
 } where others.size <= 4 and agreed.size <= 2
 
 fn Draft.marks(self) -> List<[Mark; 3]> { [@first] + @others }
@@ -80,9 +81,9 @@ fn Draft.file(self, headings: [Text], score: fn(Int, Int) -> Text) -> Text {
   file
 }
 
-fn report_on(file: Str) -> Text {
+fn Draft.report_on(self, file: Str) -> Text {
   card = reader.read(file)
-  report.write(card, analysis.analyze(card))
+  report.write(card, analysis.analyze(card, @should_round))
 }
 
 fn Draft.report(self) -> Text {
@@ -99,11 +100,11 @@ fn Draft.report(self) -> Text {
     scales.add("{criteria[at]} = {scale}\n")
   }
 
-  report_on(@file(headings, (at, mark) => @columns[at].units.written(mark)) + scales)
+  @report_on(@file(headings, (at, mark) => @columns[at].units.written(mark)) + scales)
 }
 
 fn Draft.report_on_typed_points(self) -> Text {
-  report_on(@file(criteria, (at, mark) => {
+  @report_on(@file(criteria, (at, mark) => {
     points = @points(at, mark)
     "{points.above}/{points.below}"
   }))
@@ -114,12 +115,6 @@ fn short(number: Ratio) -> Text {
   digits = "{hundredths / 100}.{(hundredths % 100).zero_pad(2)}"
   mark = if hundredths * number.below == 100 * number.above { "" } else { "~" }
   mark + digits.trim_suffix("0").trim_suffix("0").trim_suffix(".")
-}
-
-fn without(text: Str, headings: [Str]) -> Text {
-  text.split_text("\n\n")
-    .filter(part => not headings.any(each => part.starts_with(each)))
-    .join("\n\n")
 }
 
 fn cells_of(text: Str) -> Cells {

@@ -19,6 +19,13 @@ pub fn under(report: Str, heading: Str) -> List<Cells> {
   rows
 }
 
+// Leaves out the sections whose headings start in these ways.
+pub fn without(text: Str, headings: [Str]) -> Text {
+  text.split_text("\n\n")
+    .filter(part => not headings.any(each => part.starts_with(each)))
+    .join("\n\n")
+}
+
 // Takes "a, b and c" apart. A name in quotes is kept whole, and its own quotes are doubled.
 pub fn names(list: Str) -> Cells {
   var marked = ""

@@ -41,3 +41,10 @@ test "$(grep -cE '  (wins at|at best ties, at|always trails) ' out)" = 100
 
 # Every option has a row of twelve points figures, and none is a fraction or capped.
 test "$(grep -cE '^  agency [0-9]+( +~?[0-9.]+){12}$' out)" = 100
+
+# Rounding changes only "Who can win", and keeps each of its rows.
+"$PROGRAM" --round card > rounded
+
+sed '/^Who can win/,/^$/d' out > rest
+sed '/^Who can win/,/^$/d' rounded | cmp - rest
+test "$(grep -cE '  (wins at|at best ties, at|always trails) ' rounded)" = 100
