@@ -39,6 +39,9 @@ pub spec fn is_rounding_of(rounded: Weights, exact: Weights) -> Bool {
 // Returns the position of the first of the largest.
 fn find_largest(numbers: [Integer]) -> Size {
   require numbers.size > 0
+  claim result < numbers.size
+  claim every i in 0..numbers.size { entry(numbers, i) <= entry(numbers, result) }
+  claim every i in 0..result { entry(numbers, i) < entry(numbers, result) }
 
   var largest: Size = 0
   for at, number in numbers {
@@ -53,19 +56,67 @@ pub fn to_whole_percents(exact: Weights) -> Weights {
   claim is_rounding_of(result, exact)
 
   var percents = List<Integer>(), losses = List<Integer>(), left_over = integer(100)
-  for part in exact.parts {
+  for at, part in exact.parts {
+    invariant percents.size == at and losses.size == at
+    invariant every i in 0..at {
+      entry(losses, i) == loss(exact, percents, i) and 0 <= entry(losses, i) < exact.whole.value()
+    }
+
+    invariant left_over.value() == 100 - sum_before(percents, at)
+
     division = part.mul_int(100).div_rem_floor(exact.whole) else panic("a whole is positive")
     left_over = left_over.sub(division.quotient)
     percents.push(division.quotient)
     losses.push(division.remainder)
   }
 
+  proof losses_add_up(exact, percents, percents.size)
+  prove left_over.value() >= 0
   while left_over.sign() > 0 {
+    invariant percents.size == exact.parts.size and losses.size == percents.size
+    invariant every i in 0..percents.size { entry(losses, i) == loss(exact, percents, i) }
+    invariant left_over.value() == 100 - sum_before(percents, percents.size)
+    invariant left_over.value() >= 0
+    invariant are_near(exact, percents)
+    invariant favor_largest_losses(exact, percents)
+
     at = find_largest(losses)
+
+    // The losses add up to the percents that are left, so the largest is a real loss.
+    proof losses_add_up(exact, percents, percents.size)
+    prove entry(losses, at) > 0
+    spec before = percents
     percents[at] = percents[at].add_int(1)
     losses[at] = losses[at].sub(exact.whole)
     left_over = left_over.sub_int(1)
+    proof one_more(before, percents, at, percents.size)
   }
 
   Weights.from_parts(percents) else panic("whole percents that add up to 100 are weights")
+}
+
+spec fn sum_before(numbers: [Integer], count: Int) -> Int {
+  range_list(0, count).sum(i => entry(numbers, i))
+}
+
+proof fn losses_add_up(exact: Weights, percents: [Integer], count: Int) {
+  require count >= 0
+
+  spec total =
+    100 * sum_before(exact.parts, count) - sum_before(percents, count) * exact.whole.value()
+  claim if every i in 0..count { loss(exact, percents, i) >= 0 } { total >= 0 }
+  claim if every i in 0..count { loss(exact, percents, i) <= 0 } { total <= 0 }
+
+  if count > 0 { losses_add_up(exact, percents, count - 1) }
+}
+
+proof fn one_more(before: [Integer], after: [Integer], at: Int, count: Int) {
+  require at >= 0, count >= 0
+  require every i in 0..count {
+    entry(after, i) == entry(before, i) + if i == at { 1 } else { 0 }
+  }
+
+  claim sum_before(after, count) == sum_before(before, count) + if at < count { 1 } else { 0 }
+
+  if count > 0 { one_more(before, after, at, count - 1) }
 }
