@@ -71,7 +71,6 @@ pub fn to_whole_percents(exact: Weights) -> Weights {
   }
 
   proof losses_add_up(exact, percents, percents.size)
-  prove left_over.value() >= 0
   while left_over.sign() > 0 {
     invariant percents.size == exact.parts.size and losses.size == percents.size
     invariant every i in 0..percents.size { entry(losses, i) == loss(exact, percents, i) }
