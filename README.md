@@ -5,7 +5,7 @@
     stet release -o out/reweigh
     out/reweigh examples/agencies.txt
 
-With no file, it reads standard input. It exits with 1 if the preferences are contradictory, with 2 if the scorecard can't be read, and with 3 if the report can't be written.
+With no file, it reads standard input. `--round`, before or after the file's name, puts "Who can win" in [whole percents](#whole-percents). It exits with 1 if the preferences are contradictory, with 2 if the scorecard can't be read, and with 3 if the report can't be written.
 
 ## The scorecard
 
@@ -38,7 +38,7 @@ This is [examples/agencies.txt](examples/agencies.txt):
 
 ## The report
 
-Here is part of [the report on that scorecard](examples/agencies.report). A number after `~` is rounded, and every other is exact.
+Here is part of [the report on that scorecard](examples/agencies.report). A number after `~` is rounded, and without `--round` every other is exact.
 
     How the scores count
       speed    higher is better
@@ -70,6 +70,14 @@ Here is part of [the report on that scorecard](examples/agencies.report). A numb
       Brightpath  always beats  Harbor and Meridian
 
 Check "How the scores count" first, since a heading such as `cost` over prices counts higher as better. A shift's size is the share of all the weight that changes hands. A winner's weights are ones that give it its widest lead. An option that can only share first place is listed with "at best ties".
+
+## Whole percents
+
+`--round` makes "Who can win" easier to read out, with or without scales. It changes nothing else in the report.
+
+Each weight in a row is rounded down to a whole percent. The percents that are left go one each to the weights that lost the most, and to the earlier criterion where two lost the same. So three thirds become `34%`, `33%` and `33%`, and a small weight may become `0%`. A rounded row may not give the widest lead.
+
+**A row stays exact if rounding would make it untrue.** The rounded weights have to meet [agreed], and put the option first alone if it "wins at" them, or level in first place if it "at best ties". In the report above, Brightpath's row would round to 22%, 35% and 43%, which breaks `quality >= 2 * speed`, so it keeps its fractions. Other whole percents may work for such a row, but they aren't looked for.
 
 ## Scores in their own units
 
@@ -115,10 +123,11 @@ The proofs start from the scorecard once it has been read into numbers, and end 
 - Ends from the scores are the column's own worst and best, and there are none exactly when its scores are all equal, which gives each 100.
 - The options that are called first under a weighting are exactly those with the highest total. The ranking has every option once, in order, and an option's place is one more than the number that are ahead of it.
 - Each weight and total has its exact value, and a shift's size is the share of the weight that changes hands.
+- Rounding to whole percents follows the rule above, and the percents add up to 100. A row gets them exactly when they're acceptable and keep its win or its tie, and otherwise it keeps its exact weights. These claims are in src/percents.stet and on `round_standing`, in src/standings.stet.
 - The lines that the current weights are said to break are exactly those that they do break. If the scorecard has current weights, those are the ones that are used.
 
 **Checked on every run.** A solver that isn't proved proposes each answer with its evidence, and the program stops with a panic if the evidence doesn't hold. It's proved that any answers which pass those checks keep these rules:
-- Every possible winner comes with acceptable weights that put it first. One that "at best ties" is never first alone.
+- Every possible winner comes with acceptable weights that put it first, with `--round` or without. One that "at best ties" is never first alone.
 - An option is ruled out only when no acceptable weighting lets it win or tie.
 - Options are ranked exactly when some weights are acceptable. Otherwise at least one group of the scorecard's own lines is named. Each group can't all hold, but could without any one of its lines. No line is in two groups, and the lines that are in none can all hold.
 - One option is said to always beat another exactly when it does under every acceptable weighting.
@@ -131,8 +140,9 @@ It's also checked on every run that a criterion's scale runs in the direction th
 - Reading the scorecard. Generated preferences, with chains, every comparison, subtraction and lone numbers, are compared with what their words mean. So are generated headings that say which scores are better, and tables in generated layouts. Generated ranges, lone numbers above 1, columns that mix `%`, and rows with a `#` in front are checked to be refused, and their harmless neighbors to be read.
 - Reading [scales], its refusals, and which of several equal scores is shown as an end. Generated scorecards with scales are typed out, and their printed ends and points are compared with a plain model's. Each report is also compared with the one on the same scorecard in other units, and with the one on its exact points typed as scores.
 - Writing the report: its words, its digits, which value goes in which cell, and a shift's row of changes. Generated scorecards of three criteria and up to five options are typed out, and their reports are read back and checked against the typed words.
+- That `--round` reaches every row of "Who can win", and changes nothing else. Generated scorecards are reported with it and without, and the rows are compared with a plain model's.
 - That the program finishes without a panic, which includes that the solver's evidence always passes.
-- That a winner's lead is its widest, that no rival could be left out of those that rule an option out, and that the stand-in weights are in the middle.
+- That a winner's lead is its widest before any rounding, that no rival could be left out of those that rule an option out, and that the stand-in weights are in the middle.
 - The order of the corners and of options that share a place, and that fractions are in their lowest terms.
 
 ## Size

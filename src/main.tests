@@ -626,6 +626,12 @@ test "a row stays exact if rounding would break the agreement or lose its tie" w
   check_rounded(input, winners)
 }
 
+test "the example keeps a row exact, since 22%, 35% and 43% break its agreement" with scenarios {
+  with_tool(() => {
+    expect run_command("--round agencies") == CommandResult { stdout: example_report.utf8_lossy() }
+  })
+}
+
 test "--round changes neither contradictions nor refusals" with scenarios {
   scores = "[scores]\nagency, speed, quality\nAlder, 9, 3\nBirch, 3, 9\nCedar, 6, 6\n[agreed]\n"
   stdout = """
