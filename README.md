@@ -112,34 +112,37 @@ With scales, points and totals that aren't exact to two decimals are shown only 
 
 ## What's proved, checked and tested
 
-The proofs start from the scorecard once it has been read into numbers, and end at the exact values that the report is made from. They cover every run that finishes, and don't say that a run does. The main claims are on `analyze`, in src/analysis.stet.
+The proofs start from the scorecard once it has been read into numbers, and end at the exact values that the report is made from. **Reading the scorecard and writing the report are only tested.** So "acceptable" below means acceptable under [agreed] as it was read. If a line is misread, or taken for a comment, no proof or check notices. [REVIEWS.md](REVIEWS.md) has cases where that happens.
+
+The proofs cover every run that finishes, and don't say that a run does. The main claims are on `analyze`, in src/analysis.stet.
 
 **Proved:**
 - No weighting has a negative weight, and each adds up to exactly one.
-- The list of corners has every corner once, and nothing else. A corner is an acceptable weighting that's pinned down by its zeros and by the preferences that it only just meets. No acceptable weights break a limit that all the listed corners meet.
-- A score with no scale is kept at its exact value, and is negated exactly when its criterion is recorded as "lower is better". One with a scale is counted as its exact points. That claim is on `tabulate`, in src/reader.stet. Reading a direction from its heading, and printing the recorded one, are only tested.
-- Points are from 0 to 100, in exact proportion between the ends, and a score is capped exactly when it's beyond an end. A better score, in the direction of its scale, never gets fewer. These claims and the next two are in src/scale.stet and src/proofs/scale.stet.
-- Restating a score and its two ends in other units, or adding one amount to all three, doesn't change its points, whether it's capped, or the direction. That the whole report stays the same is only tested.
-- Ends from the scores are the column's own worst and best, and there are none exactly when its scores are all equal, which gives each 100.
+- The list of corners has every corner once, and nothing else. A corner is an acceptable weighting that's pinned down by its zeros and by the preferences that it only just meets. Any limit that holds at all the corners holds for all acceptable weights.
+- A score with a scale counts as its exact points. One without counts at its exact value, and is subtracted if lower is better.
+- Points are from 0 to 100, in exact proportion between the ends, and a score is capped exactly when it's beyond an end. A better score never gets fewer points.
+- Restating a score and its two ends in other units, or adding one amount to all three, doesn't change its points, whether it's capped, or which way is better. That the whole report stays the same is only tested.
+- `from the scores` takes the worst and the best of a column's scores as its ends. If the scores are all equal, each gets 100.
 - The options that are called first under a weighting are exactly those with the highest total. The ranking has every option once, in order, and an option's place is one more than the number that are ahead of it.
 - Each weight and total has its exact value, and a shift's size is the share of the weight that changes hands.
-- Rounding to whole percents follows the rule above, and the percents add up to 100. A row gets them exactly when they're acceptable and keep its win or its tie, and otherwise it keeps its exact weights. These claims are in src/percents.stet and on `round_standing`, in src/standings.stet.
+- Rounding a row to [whole percents](#whole-percents) follows the rule above, and the percents add up to 100. The row gets them if they're acceptable and keep its win or its tie, and otherwise it stays exact.
 - The lines that the current weights are said to break are exactly those that they do break. If the scorecard has current weights, those are the ones that are used.
 
 **Checked on every run.** A solver that isn't proved proposes each answer with its evidence, and the program stops with a panic if the evidence doesn't hold. It's proved that any answers which pass those checks keep these rules:
-- Every possible winner comes with acceptable weights that put it first, with `--round` or without. One that "at best ties" is never first alone.
+- Every possible winner comes with acceptable weights that put it first, with `--round` or without. One that "wins at" them is first alone there. One that "at best ties" isn't first alone under any acceptable weights.
 - An option is ruled out only when no acceptable weighting lets it win or tie.
-- Options are ranked exactly when some weights are acceptable. Otherwise at least one group of the scorecard's own lines is named. Each group can't all hold, but could without any one of its lines. No line is in two groups, and the lines that are in none can all hold.
+- Options are ranked exactly when some weights are acceptable. Otherwise at least one group of contradictory lines is named. A group's lines can't all hold, but could if any one of them were dropped. No line is in two groups, and the lines that aren't named can all hold.
 - One option is said to always beat another exactly when it does under every acceptable weighting.
-- At the reported shift a rival has caught up, there are acceptable weights that put it ahead, and no smaller acceptable shift puts anyone ahead. Any rival that's earlier in the file needs a larger shift, or can't get ahead at all. A leader that's called safe is first under every acceptable weighting.
-- The weights that stand in for missing current ones are acceptable, and rounding them doesn't change who's first.
+- The reported shift ends at acceptable weights where the rival has caught up with the leader, and some acceptable weights put it ahead of the leader. No smaller shift to acceptable weights puts anyone ahead of the leader. If several rivals could overtake it with equally small shifts, the first in the file is shown.
+- If no shift dethrones a leader, it's first, alone or tied, under every acceptable weighting.
+- If there's no [current], the weights that stand in are acceptable, and rounding them doesn't change who's first.
 
-It's also checked on every run that a criterion's scale runs in the direction that's recorded for the report.
+It's also checked on every run that a criterion's scale agrees with its direction, higher or lower is better.
 
 **Only tested:**
-- Reading the scorecard. Generated preferences, with chains, every comparison, subtraction and lone numbers, are compared with what their words mean. So are generated headings that say which scores are better, and tables in generated layouts. Generated ranges, lone numbers above 1, columns that mix `%`, and rows with a `#` in front are checked to be refused, and their harmless neighbors to be read.
-- Reading [scales], its refusals, and which of several equal scores is shown as an end. Generated scorecards with scales are typed out, and their printed ends and points are compared with a plain model's. Each report is also compared with the one on the same scorecard in other units, and with the one on its exact points typed as scores.
-- Writing the report: its words, its digits, which value goes in which cell, and a shift's row of changes. Generated scorecards of three criteria and up to five options are typed out, and their reports are read back and checked against the typed words.
+- Reading the scorecard, including which way each criterion counts. Generated preferences, with chains, every comparison, subtraction and lone numbers, are compared with what their words mean. So are generated headings that say which scores are better, and tables in generated layouts. Generated ranges, lone numbers above 1, columns that mix `%`, and options' rows with a `#` in front are checked to be refused, and their harmless neighbors to be read.
+- Reading [scales], its refusals, matching each scale to its column, and which of several equal scores is shown as an end. Generated scorecards with scales are typed out, and their printed ends and points are compared with a plain model's. Each report is also compared with the one on the same scorecard in other units, and with the one on its exact points typed as scores.
+- Writing the report: its opening "Yes" or "No", its other words, its digits, which value goes in which cell, and a shift's row of changes. Generated scorecards of three criteria and up to five options are typed out, and their reports are read back and checked against the typed words.
 - That `--round` reaches every row of "Who can win", and changes nothing else. Generated scorecards are reported with it and without, and the rows are compared with a plain model's.
 - That the program finishes without a panic, which includes that the solver's evidence always passes.
 - That a winner's lead is its widest before any rounding, that no rival could be left out of those that rule an option out, and that the stand-in weights are in the middle.
