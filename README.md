@@ -118,7 +118,7 @@ The proofs cover every run that finishes, and don't say that a run does. The mai
 
 **Proved:**
 - No weighting has a negative weight, and each adds up to exactly one.
-- The list of corners has every corner once, and nothing else. A corner is an acceptable weighting that's pinned down by its zeros and by the preferences that it only just meets. Any limit that holds at all the corners holds for all acceptable weights.
+- The list of corners has every corner once, and nothing else. A corner is an acceptable weighting that's pinned down by its zeros and by the preferences that it only just meets. A preference that holds at every corner holds for all acceptable weights.
 - A score with a scale counts as its exact points. One without counts at its exact value, and is subtracted if lower is better.
 - Points are from 0 to 100, in exact proportion between the ends, and a score is capped exactly when it's beyond an end. A better score never gets fewer points.
 - Restating a score and its two ends in other units, or adding one amount to all three, doesn't change its points, whether it's capped, or which way is better. That the whole report stays the same is only tested.
@@ -137,7 +137,7 @@ The proofs cover every run that finishes, and don't say that a run does. The mai
 - If no shift dethrones a leader, it's first, alone or tied, under every acceptable weighting.
 - If there's no [current], the weights that stand in are acceptable, and rounding them doesn't change who's first.
 
-It's also checked on every run that a criterion's scale agrees with its direction, higher or lower is better.
+It's also checked on every run that a criterion's scale runs in the direction that's recorded for the report.
 
 **Only tested:**
 - Reading the scorecard, including which way each criterion counts. Generated preferences, with chains, every comparison, subtraction and lone numbers, are compared with what their words mean. So are generated headings that say which scores are better, and tables in generated layouts. Generated ranges, lone numbers above 1, columns that mix `%`, and options' rows with a `#` in front are checked to be refused, and their harmless neighbors to be read.
