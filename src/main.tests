@@ -656,3 +656,17 @@ test "the help describes --round" with scenarios {
     expect run_command("--help").stdout.contains("round \"Who can win\" to whole percents")
   })
 }
+
+// The first preference is on line 6.
+const acme_and_bolt = "[scores]\nagency, speed, quality\nAcme, 9, 2\nBolt, 3, 8\n[agreed]\n"
+
+test "refuses a bullet, and any other minus sign at the start that touches no number"
+    with scenarios {
+  line = each("- speed <= 40%", "- speed >= 40%", "-speed <= 40%", "- 10% <= speed")
+  with_tool(() => {
+    expect run_command("", input: "{acme_and_bolt}quality >= 10%\n{line}\n") == refused(
+      "line 7: a minus sign at the start looks like a bullet, "
+        + "so take it off, or write \"-1 * speed\" to subtract"
+    )
+  })
+}
