@@ -85,6 +85,24 @@ test "a typed preference means what its words do" (line: Typed) {
   expect found.map(row => model.reduced([row[0], row[1], row[2]])) == line.rows()
 }
 
+fn is_read(text: Str) -> Bool {
+  _ = parse(text, typed.criteria) catch _ { return false }
+  true
+}
+
+const spaces: List<Text> = [" ", "   ", "\t", "\u{a0}", "\u{2003}"]
+
+test "no bullet is read as part of a preference, but for a minus sign that touches a number" (
+  line: Typed,
+) {
+  for bullet in ["-", "--", "–", "—", "−", "*", "×", "+", "•", "·", ">"] {
+    for gap in [""] + spaces {
+      is_sign = bullet == "-" and gap == "" and line.begins_with_number()
+      expect is_read(" {bullet}{gap}{line.written().trim()}") == (is_sign and not line.has_slip())
+    }
+  }
+}
+
 test "says what's wrong, and where" {
   expect problem_with("speedy >= cost")
     == "expected a number or a criterion (speed, cost, quality) at \"speedy >= cost\""

@@ -77,6 +77,18 @@ fn Side.written(self, gap: Str) -> Text {
   text
 }
 
+// At the start of a line, a minus sign has to touch a number, so that term is written with one first.
+fn Side.as_start(self) -> Side {
+  if not @first.is_subtracted { return self }
+  term: Term = match @first.term {
+    :weight(at) => :multiple(:whole(1), at, :star)
+    :multiple(number, at, :number_last) => :multiple(number, at, :star)
+    else => @first.term
+  }
+
+  Side { ..self, first: Signed { is_subtracted: true, term } }
+}
+
 fn Side.value(self, point: Triple) -> Int {
   @terms()
     .sum(each => if each.is_subtracted { -each.term.value(point) } else { each.term.value(point) })
@@ -99,11 +111,12 @@ pub data Typed { start: Side, link: Link, more: List<Link>, look: Look } where m
 
 fn Typed.links(self) -> List<Link> { [@link] + @more }
 
-fn Typed.sides(self) -> List<Side> { [@start] + @links().map(link => link.side) }
+fn Typed.sides(self) -> List<Side> { [@start.as_start()] + @links().map(link => link.side) }
 
 pub fn Typed.written(self) -> Text {
   gap = if @look is :tight { "" } else { " " }
-  var text = @start.written(gap)
+  var text = @start.as_start().written(gap)
+  if @start.first.is_subtracted { text = "{gap}-{text.trim_start()[1..].trim_start()}" }
   for link in @links() {
     text.add("{gap}{link.relation.symbol}{link.side.written(gap)}")
   }
@@ -169,6 +182,10 @@ fn Term.begins_with_number(self) -> Bool {
 }
 
 fn Term.ends_with_number(self) -> Bool { self is :lone(_) | :multiple(_, _, :number_last) }
+
+pub fn Typed.begins_with_number(self) -> Bool {
+  not @start.first.is_subtracted and @start.first.term.begins_with_number()
+}
 
 // A minus sign touches a number on both sides.
 pub fn Typed.has_tight_minus(self) -> Bool {
