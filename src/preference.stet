@@ -152,6 +152,13 @@ fn Parser.check_no_range(self) {
   }
 }
 
+// Whether a minus sign comes next that touches no number. Digits in a name aren't one.
+fn Parser.is_at_bullet(self) -> Bool {
+  var ahead = copy self
+  if not ahead.scanner.eat("-") { return false }
+  ahead.scanner.peek() is not some('0'..='9' | '.') or ahead.criterion() is not none
+}
+
 fn surplus(larger: Sum, smaller: Sum) -> Row {
   fraction.in_proportion(List.filled_by(larger.size, at => larger[at].sub(smaller[at])))
 }
@@ -160,6 +167,7 @@ fn surplus(larger: Sum, smaller: Sum) -> Row {
 pub fn parse(text: Str, criteria: [Text]) -> List<Row> {
   key = name_key(text)
   var parser = Parser { scanner: scan.new(key), criteria }
+  has_bullet = parser.is_at_bullet()
   var rows = List<Row>(), left = parser.sum()
   while rows.is_empty() or parser.scanner.skip_to_token() is not none {
     comparison = parser.comparison()
@@ -171,5 +179,12 @@ pub fn parse(text: Str, criteria: [Text]) -> List<Row> {
 
   parser.check_no_range()
   if parser.missing_percent_sign() is some(message) { fail Unreadable { message } }
+  if has_bullet {
+    fail Unreadable {
+      message: "a minus sign at the start looks like a bullet, "
+        + "so take it off, or write \"-1 * speed\" to subtract",
+    }
+  }
+
   rows
 }

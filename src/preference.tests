@@ -18,7 +18,7 @@ test "the ways to say that quality counts at least twice as much as speed" {
     "2 × speed ≤ quality",
     "speed <= 50% * quality",
     "quality - speed ≥ speed",
-    "-speed + 1/2 quality >= 0",
+    "-1 * speed + 1/2 quality >= 0",
   )
 
   expect parse(text, usual) == [row_of([-2, 0, 1])]
@@ -83,6 +83,12 @@ test "a typed preference means what its words do" (line: Typed) {
   // A limit that's slightly off could slip between those weightings.
   found = rows.map(row => row.map(number => number.to_int() else panic("the numbers are small")))
   expect found.map(row => model.reduced([row[0], row[1], row[2]])) == line.rows()
+}
+
+test "a minus sign at the start may touch a number, but not digits in a name" {
+  expect parse("-10% <= speed - cost", usual) == [row_of([11, -9, 1])]
+  expect parse("-.5 * speed >= -cost", usual) == [row_of([-1, 2, 0])]
+  expect parse("-90-day retention <= 40%", typed.criteria) fails Unreadable { .. }
 }
 
 fn is_read(text: Str) -> Bool {

@@ -77,7 +77,8 @@ fn Side.written(self, gap: Str) -> Text {
   text
 }
 
-// At the start of a line, a minus sign has to touch a number, so that term is written with one first.
+// At the start of a line, a minus sign has to touch a number, so that term is written with one
+// first.
 fn Side.as_start(self) -> Side {
   if not @first.is_subtracted { return self }
   term: Term = match @first.term {
