@@ -670,3 +670,37 @@ test "refuses a bullet, and any other minus sign at the start that touches no nu
     )
   })
 }
+
+test "refuses the first line of a numbered list" with scenarios {
+  (agreed, number, name) = each(
+    ("1. speed >= 50%\n2. quality >= 60%", "1.", "speed"),
+    ("2 quality >= 60%", "2", "quality"),
+  )
+
+  with_tool(() => {
+    expect run_command("", input: "{acme_and_bolt}{agreed}\n") == refused(
+      "line 6: \"{number}\" is right before \"{name}\": a list needs its numbers taken off, "
+        + "and a multiplier needs its *, as in \"2 * {name}\""
+    )
+  })
+}
+
+test "refuses a multiplier that has no *" with scenarios {
+  with_tool(() => {
+    expect run_command("", input: "{acme_and_bolt}speed >= 10%\nquality >= 2 speed\n") == refused(
+      "line 7: \"2\" is right before \"speed\": a multiplier needs its *, as in \"2 * speed\""
+    )
+  })
+}
+
+test "refuses two preferences on one line" with scenarios {
+  (line, number) =
+    each(("speed >= 60%   quality >= 10%", "60%"), ("speed >= 10%\tquality >= 20%", "10%"))
+
+  with_tool(() => {
+    expect run_command("", input: "{acme_and_bolt}{line}\n") == refused(
+      "line 6: \"{number}\" is right before \"quality\": each preference needs its own line, "
+        + "and a multiplier needs its *, as in \"2 * quality\""
+    )
+  })
+}
