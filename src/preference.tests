@@ -1,12 +1,12 @@
 import ./helpers { row_of, weights_of }
 import ./model
 import ./search
-import ./typed { Typed }
+import ./typed { Number, Typed }
 
 const usual: List<Text> = ["speed", "cost", "quality"]
 
-fn problem_with(text: Str) -> Text {
-  _ = parse(text, usual) catch e { return e.message }
+fn problem_with(text: Str, criteria: [Text] = usual) -> Text {
+  _ = parse(text, criteria) catch e { return e.message }
   "none"
 }
 
@@ -91,10 +91,7 @@ test "a minus sign at the start may touch a number, but not digits in a name" {
   expect parse("-90-day retention <= 40%", typed.criteria) fails Unreadable { .. }
 }
 
-fn is_read(text: Str) -> Bool {
-  _ = parse(text, typed.criteria) catch _ { return false }
-  true
-}
+fn is_read(text: Str) -> Bool { problem_with(text, typed.criteria) == "none" }
 
 const spaces: List<Text> = [" ", "   ", "\t", "\u{a0}", "\u{2003}"]
 
@@ -105,6 +102,35 @@ test "no bullet is read as part of a preference, but for a minus sign that touch
     for gap in [""] + spaces {
       is_sign = bullet == "-" and gap == "" and line.begins_with_number()
       expect is_read(" {bullet}{gap}{line.written().trim()}") == (is_sign and not line.has_slip())
+    }
+  }
+}
+
+test "no number multiplies a criterion without its * or ×" (line: Typed) {
+  for sign in ["*", "×"] {
+    pieces = line.written().split_text(sign).map(piece => copy piece)
+    for at in 1..pieces.size {
+      expect not is_read("{pieces[..at].join(sign)} {pieces[at..].join(sign)}")
+    }
+  }
+}
+
+// A line that begins with a minus sign is left out of these two, since that reads as subtraction.
+test "a list's number is never read as part of a preference" (number: Number, line: Typed) {
+  text = line.written()
+  if text.trim().starts_with("-") { return }
+  for ending in ["", ".", ")", ":", ".)"] {
+    for gap in spaces { expect not is_read("{number.written()}{ending}{gap}{text}") }
+  }
+}
+
+test "two preferences on a line are never read as one" (first: Typed, second: Typed) {
+  if second.written().trim().starts_with("-") { return }
+  for gap in spaces + [", ", "; ", " and ", " • "] {
+    problem = problem_with("{first.written()}{gap}{second.written()}", typed.criteria)
+    expect problem != "none"
+    if not first.has_slip() and not second.has_slip() {
+      expect problem.contains("each preference needs its own line")
     }
   }
 }

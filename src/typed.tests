@@ -40,7 +40,7 @@ pub fn Number.written_as_score(self, has_percent: Bool) -> Text {
   if has_percent { "{100 * @units()}/{unit}%" } else { "{@units()}/{unit}" }
 }
 
-type Form = star | cross | side_by_side | number_last
+type Form = star | cross | number_last
 type Term = weight(Criterion) | multiple(Number, Criterion, Form) | lone(Number)
 
 fn Term.written(self, gap: Str) -> Text {
@@ -48,7 +48,6 @@ fn Term.written(self, gap: Str) -> Text {
     :weight(at) => criteria[at]
     :multiple(number, at, :star) => "{number.written()}{gap}*{gap}{criteria[at]}"
     :multiple(number, at, :cross) => "{number.written()}{gap}×{gap}{criteria[at]}"
-    :multiple(number, at, :side_by_side) => "{number.written()} {criteria[at]}"
     :multiple(number, at, :number_last) => "{criteria[at]}{gap}*{gap}{number.written()}"
     :lone(number) => number.written()
   }
