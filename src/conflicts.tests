@@ -7,9 +7,9 @@ fn named(agreed: Str) -> List<Text> {
 }
 
 test "names the preferences that clash, and no others" {
-  expect named("a >= 2 b\nc >= 5%\nb >= 40%\nc <= a") == ["a >= 2 b; b >= 40%"]
+  expect named("a >= 2 * b\nc >= 5%\nb >= 40%\nc <= a") == ["a >= 2 * b; b >= 40%"]
   expect named("a >= 101%") == ["a >= 101%"]
-  expect named("a >= 2 b\nb >= 2 c\nc >= 2 a") == ["a >= 2 b; b >= 2 c; c >= 2 a"]
+  expect named("a >= 2 * b\nb >= 2 * c\nc >= 2 * a") == ["a >= 2 * b; b >= 2 * c; c >= 2 * a"]
 }
 
 test "names separate contradictions in one run" {
@@ -20,7 +20,7 @@ test "names separate contradictions in one run" {
 test "preferences that leave one weighting aren't contradictory" {
   expect named("a >= 1/3\nb >= 1/3\nc >= 1/3") == []
   expect named("a >= 1/3\nb >= 1/3\nc >= 0.33333333333333333333333334").size == 1
-  expect named("a >= 2 b\nb >= 2 a") == []
+  expect named("a >= 2 * b\nb >= 2 * a") == []
 }
 
 // Whether the model finds weights for these preferences. The first is on line 2.

@@ -18,14 +18,15 @@ test "an order of importance has the well-known corners" {
 }
 
 test "the region may be a line, a point or empty" {
-  expect corners_of("c = 2 a") == [weights_of([1, 0, 2]), weights_of([0, 1, 0])]
+  expect corners_of("c = 2 * a") == [weights_of([1, 0, 2]), weights_of([0, 1, 0])]
   expect corners_of("a = b = c\na = b") == [weights_of([1, 1, 1])]
   expect corners_of("a >= 60%\nb >= 60%") == []
 }
 
 test "a region may have more sides than a word has bits" {
   // Each line touches a curve, so each adds a side to the triangle's three.
-  agreed = List.filled_by(140, at => "a + {(at + 1) * (at + 1)} c >= {2 * (at + 1)} b").join("\n")
+  agreed =
+    List.filled_by(140, at => "a + {(at + 1) * (at + 1)} * c >= {2 * (at + 1)} * b").join("\n")
   rows = List.filled_by(140, at => [1, -2 * (at + 1), (at + 1) * (at + 1)])
   (found, expected) = (corners_of(agreed), model.crossings(rows).map(point => weights_of(point)))
   expect found.size == 143 and expected.size == 143 and expected.all(corner => found.has(corner))
@@ -91,7 +92,7 @@ type Narrowing = order | ratios | equal_thirds | fixed_weights | high_floors
 fn Narrowing.lines(self) -> List<Text> {
   match self {
     :order => List.filled_by(17, at => "c{at} >= c{at + 1}")
-    :ratios => List.filled_by(17, at => "c{at} >= 1.05 c{at + 1}")
+    :ratios => List.filled_by(17, at => "c{at} >= 1.05 * c{at + 1}")
     :equal_thirds => List.filled_by(15, at => "c{at} = c{at + 3}")
     :fixed_weights => List.filled_by(13, at => "c{at} = 5.5%")
     :high_floors => List.filled_by(18, at => "c{at} >= 5.4%")

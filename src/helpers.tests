@@ -27,7 +27,7 @@ pub fn Sketch.card(self) -> Scorecard {
   var options = "", agreed = ""
   for at, row in @scores() { options.add("option {at}, {row[0]}, {row[1]}, {row[2]}\n") }
   for row in @agreed {
-    agreed.add("{row[0] + 2} a + {row[1] + 2} b + {row[2] + 2} c >= 200%\n")
+    agreed.add("{row[0] + 2} * a + {row[1] + 2} * b + {row[2] + 2} * c >= 200%\n")
   }
 
   card_of(options, agreed)

@@ -7,9 +7,9 @@ fn acme_against_bolt(agreed: Str) -> Matchup {
 
 test "the agreement decides who always beats whom" {
   expect acme_against_bolt("") == :sometimes_behind
-  expect acme_against_bolt("c >= 2 a") == :ahead_or_level
-  expect acme_against_bolt("c = 2 a") == :always_level
-  expect acme_against_bolt("c >= 2 a + 1%") == :always_ahead
+  expect acme_against_bolt("c >= 2 * a") == :ahead_or_level
+  expect acme_against_bolt("c = 2 * a") == :always_level
+  expect acme_against_bolt("c >= 2 * a + 1%") == :always_ahead
 }
 
 test "each matchup agrees with the totals at the model's corners" (sketch: Sketch) {

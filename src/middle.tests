@@ -14,7 +14,7 @@ test "a short average is kept exactly" {
 
 test "a long average is rounded" {
   // The corners are 1, 0, 0 and 101/201, 100/201, 0 and 10403/30703, 10300/30703, 10000/30703.
-  expect middle_of("a >= 1.01 b\nb >= 1.03 c") == weights_of([6138, 2777, 1086]).shares()
+  expect middle_of("a >= 1.01 * b\nb >= 1.03 * c") == weights_of([6138, 2777, 1086]).shares()
 }
 
 test "rounding doesn't leave the acceptable weights" {
@@ -29,7 +29,7 @@ test "rounding doesn't choose between two options that mirror each other" {
     Bolt, 1, 9, 5, 5
     [agreed]
     a + b = c
-    1.37 d <= c <= 2.3 d
+    1.37 * d <= c <= 2.3 * d
     """)
   expect card.leaders(find_middle(card, find_corners(card))) == [0, 1]
 }

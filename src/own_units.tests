@@ -65,7 +65,7 @@ fn Draft.points(self, at: Int, mark: Int) -> Ratio {
 fn Draft.file(self, headings: [Text], score: fn(Int, Int) -> Text) -> Text {
   var file = "[agreed]\n"
   for row in @agreed {
-    file.add("{row[0] + 2} a + {row[1] + 2} b + {row[2] + 2} c >= 200%\n")
+    file.add("{row[0] + 2} * a + {row[1] + 2} * b + {row[2] + 2} * c >= 200%\n")
   }
 
   if @current is some(start) {

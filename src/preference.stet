@@ -23,7 +23,8 @@ type Parser {
   lone_numbers: List<(Str, Fraction)> = [],
   has_range: Bool = false,
   last_number_end: Size? = none,
-  has_tight_minus: Bool = false,  // A minus sign touches a number on both sides.
+  has_tight_minus: Bool = false,     // A minus sign touches a number on both sides.
+  stray_number: Unreadable? = none,  // For the first number that's right before a criterion.
 }
 
 const number_characters = ascii_set("0123456789./%")
@@ -71,8 +72,32 @@ fn Parser.number(edit self) -> (Str, Fraction)? {
 
 fn Parser.eat_times(edit self) -> Bool { @scanner.eat_token("*") or @scanner.eat_token("×") }
 
-// Reads "speed", "2 * speed", "2 speed", "speed * 2" or "20%".
+const own_line_advice = "each preference needs its own line"
+
+fn Parser.has_comparison_ahead(self) -> Bool {
+  @scanner.rest.char_list().any(char => char is '=' | '≥' | '≤')
+}
+
+// Such a number may be a list's, or end another preference, or be a multiplier that lacks its *.
+fn Parser.number_before(self, number: Str, criterion: Size, is_line_start: Bool) -> Unreadable {
+  name = @criteria[criterion]
+  also = if is_line_start {
+    "a list needs its numbers taken off, and "
+  } else if @has_comparison_ahead() {
+    "{own_line_advice}, and "
+  } else {
+    ""
+  }
+
+  Unreadable {
+    message: "\"{number}\" is right before \"{name}\": "
+      + "{also}a multiplier needs its *, as in \"2 * {name}\"",
+  }
+}
+
+// Reads "speed", "2 * speed", "speed * 2" or "20%".
 fn Parser.term(edit self) -> Term {
+  is_line_start = @scanner.offset() == 0
   if @criterion() is some(criterion) {
     if not @eat_times() { return @multiple(Fraction.whole(1), criterion) }
     (_, multiplier) = @number() else fail @expected("a number")
@@ -81,7 +106,14 @@ fn Parser.term(edit self) -> Term {
 
   (text, number) = @number() else fail @expected("a number or a criterion ({@criteria.join(", ")})")
   has_times = @eat_times()
-  if @criterion() is some(criterion) { return @multiple(number, criterion) }
+  if @criterion() is some(criterion) {
+    if not has_times and @stray_number is none {
+      @stray_number = @number_before(text, criterion, is_line_start)
+    }
+
+    return @multiple(number, criterion)
+  }
+
   if has_times { fail @expected_criterion() }
   @lone_numbers.push((text, number))
   Term { sum: List.filled(@criteria.size, number), is_lone_number: true }
@@ -109,7 +141,7 @@ fn Parser.sum(edit self) -> Sum {
   }
 }
 
-fn Parser.comparison(edit self) -> Comparison {
+fn Parser.comparison(edit self, is_first: Bool) -> Comparison {
   if @scanner.eat_token(">=") or @scanner.eat_token("≥") { return :at_least }
   if @scanner.eat_token("<=") or @scanner.eat_token("≤") { return :at_most }
   if @scanner.eat_token("==") or @scanner.eat_token("=") { return :equal }
@@ -119,7 +151,9 @@ fn Parser.comparison(edit self) -> Comparison {
     }
   }
 
-  fail @expected(">=, <= or =")
+  var problem = @expected(">=, <= or =")
+  if not is_first and @has_comparison_ahead() { problem.message.add(" ({own_line_advice})") }
+  fail problem
 }
 
 // "cost <= 40" would quietly allow every weighting, when it almost surely means 40%.
@@ -170,7 +204,7 @@ pub fn parse(text: Str, criteria: [Text]) -> List<Row> {
   has_bullet = parser.is_at_bullet()
   var rows = List<Row>(), left = parser.sum()
   while rows.is_empty() or parser.scanner.skip_to_token() is not none {
-    comparison = parser.comparison()
+    comparison = parser.comparison(is_first: rows.is_empty())
     right = parser.sum()
     if comparison is :at_least | :equal { rows.push(surplus(left, right)) }
     if comparison is :at_most | :equal { rows.push(surplus(right, left)) }
@@ -186,5 +220,6 @@ pub fn parse(text: Str, criteria: [Text]) -> List<Row> {
     }
   }
 
+  if parser.stray_number is some(problem) { fail problem }
   rows
 }

@@ -13,12 +13,12 @@ fn problem_with(text: Str, criteria: [Text] = usual) -> Text {
 test "the ways to say that quality counts at least twice as much as speed" {
   text = each(
     "quality >= 2 * speed",
-    "Quality>=2speed",
+    "Quality>=2*speed",
     "speed * 2 <= QUALITY",
     "2 × speed ≤ quality",
     "speed <= 50% * quality",
     "quality - speed ≥ speed",
-    "-1 * speed + 1/2 quality >= 0",
+    "-1 * speed + 1/2 * quality >= 0",
   )
 
   expect parse(text, usual) == [row_of([-2, 0, 1])]
@@ -27,7 +27,7 @@ test "the ways to say that quality counts at least twice as much as speed" {
 test "a number that stands alone is a share of all the weight" {
   expect parse(each("cost >= 20%", "cost >= 0.2", "cost >= 1/5"), usual) == [row_of([-1, 4, -1])]
   expect parse("quality >= speed + 10%", usual) == [row_of([-11, -1, 9])]
-  expect parse("10 speed + 5 cost <= 700%", usual) == [row_of([-3, 2, 7])]
+  expect parse("10 * speed + 5 * cost <= 700%", usual) == [row_of([-3, 2, 7])]
   expect parse(each("cost <= 2/3", "3 * cost <= 200%"), usual) == [row_of([2, -1, 2])]
 }
 
@@ -38,7 +38,7 @@ test "an equality and a chain each give two rows" {
 
 test "a name may have spaces, hyphens, digits and accents" {
   criteria: List<Text> = ["time", "Time to hire", "90-day retention", "Qualité"]
-  expect parse("time  to hire-time >= 2 90-day retention + QUALITÉ", criteria)
+  expect parse("time  to hire-time >= 2 * 90-day retention + QUALITÉ", criteria)
     == [row_of([-1, 1, -2, -1])]
 }
 
@@ -104,6 +104,15 @@ test "no bullet is read as part of a preference, but for a minus sign that touch
       expect is_read(" {bullet}{gap}{line.written().trim()}") == (is_sign and not line.has_slip())
     }
   }
+}
+
+test "a number right before a criterion is refused anywhere, but digits in a name aren't one" {
+  text = each("Quality>=2speed", "1.speed >= 50%", "cost + 1/2 speed <= 1", "-2 speed >= -1")
+  expect problem_with(text).ends_with("a multiplier needs its *, as in \"2 * speed\"")
+
+  criteria: List<Text> = ["star reviews", "5 star reviews", "tier 1"]
+  expect parse("5 star reviews >= tier 1", criteria) == [row_of([0, 1, -1])]
+  expect problem_with("4 star reviews >= tier 1", criteria).starts_with("\"4\" is right before")
 }
 
 test "no number multiplies a criterion without its * or ×" (line: Typed) {

@@ -24,8 +24,8 @@ test "options with the same total share a place" {
 }
 
 test "names the preferences that the current weights break" {
-  text = report_on("Acme, 1, 2, 3\n[current]\na = 1\nb = 1\nc = 1", "a >= b\nc >= 2 a")
-  expect text.contains("aren't acceptable, because they break:\n  line 3:  c >= 2 a\n\n")
+  text = report_on("Acme, 1, 2, 3\n[current]\na = 1\nb = 1\nc = 1", "a >= b\nc >= 2 * a")
+  expect text.contains("aren't acceptable, because they break:\n  line 3:  c >= 2 * a\n\n")
 }
 
 test "a chain is broken if either half is, and a limit that's just met isn't" {

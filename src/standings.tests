@@ -42,7 +42,7 @@ const specialists = "Acme, 600, 0, 0\nBolt, 0, 300, 0"
 test "a win is rounded only to weights that are acceptable" {
   expect wins_at(rounded(specialists, "a >= 12.5%", 1), [13, 87, 0])
   expect wins_at(rounded(specialists, "a >= 12.4%", 1), [124, 876, 0])
-  expect wins_at(rounded(specialists, "b = 4 a + 1%", 1), [198, 802, 0])
+  expect wins_at(rounded(specialists, "b = 4 * a + 1%", 1), [198, 802, 0])
 }
 
 test "a win isn't rounded to a loss, or to a tie" {
