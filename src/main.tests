@@ -704,3 +704,13 @@ test "refuses two preferences on one line" with scenarios {
     )
   })
 }
+
+test "refuses a preference that comes after a comment and a lone CR" with scenarios {
+  agreed = "speed >= 60% # agreed in May\rquality >= 60%\n"
+  with_tool(() => {
+    expect run_command("", input: acme_and_bolt + agreed) == refused(
+      "line 6: U+000D breaks this line in two, so put an ordinary line break in its place, "
+        + "since each row, scale, weight or preference needs its own line"
+    )
+  })
+}
