@@ -416,3 +416,28 @@ test "damaged scales don't make it panic" (position: u16, new_byte: u8?) {
   if new_byte is some(byte) { file[at] = byte } else { file.truncate(at) }
   _ = mistake_in(file.utf8_lossy())
 }
+
+const odd_breaks: List<Text> = ["\r", "\u{b}", "\u{c}", "\u{85}", "\u{2028}", "\u{2029}"]
+
+const every_section =
+  "{every_part} # Bo's\n[scales]\nspeed = from the scores\ncost = best 0, worst 9"
+
+test "a line with text on both sides of an odd line break is refused, wherever that is" {
+  odd_break = each(odd_breaks)
+  lines = every_section.lines().map(line => "{line}")
+  for index, line in lines {
+    for at in 0..=line.size {
+      (before, after) = (line[..at], line[at..])
+      var changed = copy lines
+      changed[index] = "{before}{odd_break}{after}"
+      mistake = mistake_in(changed.join("\r\n"))
+      if after.is_blank() {
+        expect mistake == "none"
+      } else if before.is_blank() {
+        expect not mistake.contains("breaks this line in two")
+      } else {
+        expect mistake.starts_with("{index + 1}: ") and mistake.contains("breaks this line in two")
+      }
+    }
+  }
+}
