@@ -16,6 +16,7 @@
 10. With scales, every answer is as if the exact points had been typed as higher-is-better scores.
 11. `--round` changes nothing but the weights in "Who can win", and rule 1 holds for them as they're shown.
 12. A list's marker, or a second preference on a line, never becomes a multiplier.
+13. A preference about a criterion that was accepted is never taken for a comment.
 
 ## Other rules that a user would notice
 - The current leader is the one at the weights in [current]. Without those, the average of the corners stands in. If its denominator is above 10,000, it's rounded to hundredths of a percent, scaled to add up to one, and moved to the nearest acceptable weights, unless that would change who's first. The rounding may split a tie below first place.

@@ -38,6 +38,7 @@ This is [examples/agencies.txt](examples/agencies.txt):
 - **Take the bullets off a list** that you paste into [agreed]. A preference that begins with a minus sign is refused, as `- speed <= 40%` and `-speed <= 40%` are, unless the sign touches a number, as in `-10% <= speed - quality <= 10%`. So **a bullet that touches a number is read as a minus sign:** `-20% <= cost` allows every weighting.
 - **[current]** is optional, and has the weights in use today, as percentages or as proportions such as 1, 2 and 4. Without it, weights in the middle of the acceptable ones are used.
 - A number may look like `7`, `0.25`, `1/3` or `12.5%`. A `#` that stands alone begins a comment.
+- Lines end with LF or CRLF. Anywhere in the file, even in a comment, a line is refused if it has text on both sides of a lone CR, a vertical tab, a form feed, U+0085, U+2028 or U+2029.
 
 ## The report
 

@@ -31,10 +31,25 @@ fn split_comment(line: Str) -> (Str, Str) {
   (line, "")
 }
 
+// Some editors show these as the end of a line, so a comment could hide what looks like the next
+// one.
+fn check_no_break_inside(whole_line: Str, number: Int) {
+  for char in unicode.trim(whole_line).chars {
+    if char is '\r' | '\u{b}' | '\u{c}' | '\u{85}' | '\u{2028}' | '\u{2029}' {
+      fail Mistake {
+        line: number,
+        message: "U+{Int(char).hex(4).upper_ascii()} breaks this line in two, so put an ordinary "
+          + "line break in its place, since each row, scale, weight or preference needs its own line",
+      }
+    }
+  }
+}
+
 // Returns the lines under one heading, without comments or blank lines.
 fn lines_of(file: Str, wanted: Section) -> List<Line> {
   var lines = List<Line>(), section: Section? = none
   for index, whole_line in file.trim_prefix("\u{feff}").lines() {
+    check_no_break_inside(whole_line, index + 1)
     (content, comment) = split_comment(whole_line)
     line = Line { number: index + 1, text: content, comment }
     text = unicode.trim(line.text)
