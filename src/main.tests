@@ -714,3 +714,83 @@ test "refuses a preference that comes after a comment and a lone CR" with scenar
     )
   })
 }
+
+test "refuses a criterion whose name has a # that stands alone" with scenarios {
+  (headings, name) = each(
+    ("agency,speed,# of hires", "# of hires"),
+    ("agency,speed,\"#\u{a0}of hires\"", "# of hires"),
+    ("agency, speed, # of hires", "# of hires"),
+    ("agency,speed,\"Avg # of hires\" # last year, roughly", "Avg # of hires"),
+    ("agency,Avg # of hires,speed", "Avg # of hires"),
+  )
+
+  input = "[scores]\n{headings}\nAcme,9,2\nBolt,3,8\n[agreed]\n{name} >= 60%\nspeed >= 60%\n"
+  with_tool(() => {
+    expect run_command("", input: input) == refused(
+      "line 2: the # in \"{name}\" would begin a comment, so use a name such as \"No. of hires\""
+    )
+  })
+}
+
+test "reads C# and #hires as names, beside comments and with CRLF" with scenarios {
+  input = """
+    [scores]
+    agency,C#,#hires
+    Acme,9,2
+    Bolt,3,7
+    [agreed]
+    # of course, these two stay close
+    -10% <= C# - #hires <= 10%  # agreed in May
+    #hires * 2 >= C#
+    [current]
+    C# = 50%
+    #hires = 50%
+
+    """
+  stdout = """
+    Would other weights change it? Yes.
+    Acme leads at the current weights.
+
+    How the scores count
+      C#      higher is better
+      #hires  higher is better
+
+    Current weights
+      C#   #hires
+      50%  50%
+
+    Ranking at the current weights
+      1.  Acme  5.5
+      2.  Bolt  5
+
+    Smallest shift that dethrones Acme
+      Move 1/22 (~4.55%) of the weight, and Bolt draws level.
+      Any further step toward the last row puts it ahead of Acme.
+
+             C#               #hires          Acme           Bolt
+      now    50%              50%             5.5            5
+      shift  -1/22 (~-4.55%)  +1/22 (~4.55%)
+      level  5/11 (~45.45%)   6/11 (~54.55%)  57/11 (~5.18)  57/11 (~5.18)
+      ahead  45%              55%             5.15           5.2
+
+    Who can win
+                     C#   #hires
+      Acme  wins at  55%  45%
+      Bolt  wins at  45%  55%
+
+    Who is ruled out
+      Nobody.
+
+    Who always beats whom
+      Nobody.
+
+    The acceptable weights have 2 corners
+      C#   #hires  first there
+      55%  45%     Acme
+      45%  55%     Bolt
+
+    """
+  with_tool(() => {
+    expect run_command("", input: input.replace("\n", "\r\n")) == CommandResult { stdout }
+  })
+}
