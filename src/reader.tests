@@ -441,3 +441,51 @@ test "a line with text on both sides of an odd line break is refused, wherever t
     }
   }
 }
+
+table Word | text: Str {
+  hash     | "#"
+  plain    | "hires"
+  sharp    | "C#"
+  tag      | "#new"
+}
+
+table Space | text: Str  | is_ascii: Bool {
+  plain     | " "        | true
+  wide      | "  "       | true
+  no_break  | "\u{a0}"   | false
+  em        | "\u{2003}" | false
+  full      | "\u{3000}" | false
+}
+
+data Phrase { first: Word, rest: List<(Space, Word)> } where rest.size <= 3
+
+fn Phrase.written(self) -> Text {
+  "{@first.text}{@rest.map(((space, word)) => "{space.text}{word.text}").join("")}"
+}
+
+fn Phrase.has_lone_hash(self) -> Bool { @first is :hash or @rest.any(((_, word)) => word is :hash) }
+
+test "a preference about a criterion that was accepted is read in full" (
+  phrase: Phrase,
+  layout: RowLayout,
+  has_tabs: Bool,
+  is_last: Bool,
+) {
+  at = if is_last { 2 } else { 1 }
+  headings = layout.written(headings_with(phrase.written(), at), has_tabs)
+  scores = "[scores]\n{headings}\n{["Acme", "1", "2"].join(if has_tabs { "\t" } else { "," })}\n"
+  card = read(scores) catch mistake {
+    expect phrase.has_lone_hash() and mistake.line == 2
+    expect mistake.message.ends_with("so use a name such as \"No. of hires\"")
+    return
+  }
+
+  // After the last heading, a # that stands alone outside quotes is still a comment.
+  name = card.criteria[at - 1].name
+  expect name == phrase.written() or (is_last and not layout.cells[at].is_quoted)
+
+  row = row_of(if is_last { [-3, 2] } else { [2, -3] })
+  for line in ["{name} >= 60%", "60% <= {name}"] {
+    expect read("{scores}[agreed]\n{line}").preferences.map(each => each.rows) == [[row]]
+  }
+}
