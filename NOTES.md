@@ -26,6 +26,7 @@
 - Higher is better for every criterion, even cost, unless its heading says `(lower is better)` or its scale's best end is below its worst. Without [scales], scores aren't rescaled, since that would change what the weights mean.
 - Names are compared without regard to case or spacing. Two options or two criteria can't share a name, and a criterion's name needs a letter.
 - An option's row that begins with a `#` that doesn't stand alone is refused, even if it's indented. The row of headings may begin with one.
+- A `#` that stands alone after the start of the last heading, outside quotes, begins a comment, so `Avg # of hires` there is a criterion called `Avg`. But if the headings only fit the first option's row with some of their comment, as `agency, # of hires, speed` does, it's refused as a name with a `#`.
 - Without [scales], scores under `(lower is better)` are subtracted, so totals can be negative.
 - A heading that may be saying that low scores are better is refused, unless it ends with exactly `(lower is better)` or `(higher is better)`. That's one with "low" and "better" in it, or with better, best, good, wins, worse, worst or bad after its first word. The words "higher is better" don't count, and a scale doesn't settle the doubt.
 - Such words are also refused over the options' names, and in a comment after a last heading that has neither remark.

@@ -31,6 +31,7 @@ This is [examples/agencies.txt](examples/agencies.txt):
     quality = 60%
 
 - **[scores]** has a row of headings, and a row for each option, separated by commas or by tabs. Put a name in quotes if it has a comma, or if it's an option's and begins with `#`, as `"#1 Staffing"` does. Higher is better, unless a heading ends with `(lower is better)`. If a heading's words leave that in doubt, you're asked to end it with that or with `(higher is better)`. Without [scales], scores are used as they are, so put them all on one scale. In one column, either every score has a `%` or none has, though a zero may be written either way.
+- **A criterion's name can't have a `#` that stands alone,** in quotes or not, since a preference about it would be taken for a comment. Write `No. of hires` for `# of hires`. `C#` and `#hires` are good names.
 - **[scales]** is optional, and lets each criterion be [scored in its own units](#scores-in-their-own-units).
 - **[agreed]** is optional. Each line compares sums of weights with `>=`, `<=` or `=`, as in `speed + cost <= 60%` or `quality >= cost + 5%`. Write a range as `20% <= cost <= 30%`, since `20%-30%` is refused. So is any minus sign that touches a number on both sides, as in `quality = 1-2 * speed`, so put spaces around one that subtracts. Weights are never negative, and add up to 100%.
 - **A multiplier needs its `*` or `×`.** A number right before a criterion is refused anywhere on a line, as in `quality >= 2 speed`, though digits in a criterion's name aren't a number. So a numbered list is refused, as in `1. speed >= 50%`.

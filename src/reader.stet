@@ -96,6 +96,39 @@ fn Line.reserve_name(self, name: Str, edit taken: Set<Text>) {
   if not taken.add(name_key(name)) { fail @mistake("\"{name}\" is there twice") }
 }
 
+// A preference about such a criterion would be taken for a comment.
+fn Line.check_no_lone_hash(self, name: Str) {
+  words = unicode.words(name)
+  if words.has("#") {
+    fail @mistake(
+      "the # in \"{words.join(" ")}\" would begin a comment, so use a name such as \"No. of hires\""
+    )
+  }
+}
+
+// Whether these headings have a name for each score in the row.
+fn Line.fits(self, row: Line) -> Bool {
+  separator = @separator()
+  (headings, cells) = (@cells(separator), row.cells(separator)) catch _ { return false }
+  headings.size == cells.size and not headings[headings.size - 1].is_empty()
+}
+
+// If the headings only fit the row with some of their comment, its # was meant as part of a name.
+fn Line.check_no_name_cut_off(self, row: Line) {
+  if @fits(row) { return }
+  var text = copy @text, comment = @comment
+  while comment.strip_prefix("#") is some(after_hash) {
+    (more, rest) = split_comment(after_hash)
+    text.add("#{more}")
+    comment = rest
+    longer = Line { number: @number, text, comment }
+    if longer.fits(row) {
+      for cell in longer.cells(longer.separator())[1..] { @check_no_lone_hash(cell) }
+      return
+    }
+  }
+}
+
 // `remark` is the direction that the heading gives, if it gives one.
 data Column { name: Text, remark: Direction? }
 
@@ -116,6 +149,7 @@ fn Line.columns(self, separator: csv.Separator) -> List<Column> {
   var columns = List<Column>(), taken = Set<Text>()
   for cell in cells[1..] {
     (name, direction) = heading.split_remark(cell)
+    @check_no_lone_hash(name)
     @reserve_name(name, edit taken)
     if direction is none and may_favor_low(name) {
       fail @mistake(
@@ -207,6 +241,7 @@ fn tabulate(criteria: [Criterion], entries: [Entry]) -> Table {
 
 fn read_scores(lines: [Line]) -> (List<Column>, List<Entry>) {
   header = lines.first() else fail Mistake { line: none, message: "there are no [scores]" }
+  if lines.get(1) is some(row) { header.check_no_name_cut_off(row) }
   separator = header.separator()
   columns = header.columns(separator)
   if lines.size == 1 {

@@ -465,6 +465,12 @@ fn Phrase.written(self) -> Text {
 
 fn Phrase.has_lone_hash(self) -> Bool { @first is :hash or @rest.any(((_, word)) => word is :hash) }
 
+test "a comment after the headings is still one, even above a row that doesn't fit" {
+  expect read("[scores]\nx, a, Avg # of days\nAcme, 1, 2").criterion_names() == ["a", "Avg"]
+  expect read("[scores]\nx\ta\t# a note\nAcme\t1").criterion_names() == ["a"]
+  expect mistake_in("[scores]\nx, a # a note\nAcme, 1, 2") == "3: expected a name and 1 score"
+}
+
 test "a preference about a criterion that was accepted is read in full" (
   phrase: Phrase,
   layout: RowLayout,
