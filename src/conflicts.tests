@@ -42,3 +42,9 @@ test "each conflict is real and needs all its lines, and the rest can hold" (ske
   rest = card.preferences.filter(each => not conflicts.any(conflict => conflict.has(each)))
   expect has_weights(sketch, rest)
 }
+
+test "a repeated line is named in a later contradiction, if it's needed there" {
+  expect named("a >= 60%\nb >= 60%\n60% <= a\na + b + c = 1") == ["a >= 60%; b >= 60%"]
+  expect named("a >= 60%\nb >= 60%\n60% <= a\n2 * b >= 120%")
+    == ["a >= 60%; b >= 60%", "60% <= a; 2 * b >= 120%"]
+}

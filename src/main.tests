@@ -794,3 +794,67 @@ test "reads C# and #hires as names, beside comments and with CRLF" with scenario
     expect run_command("", input: input.replace("\n", "\r\n")) == CommandResult { stdout }
   })
 }
+
+test "names a repeated line among those that the current weights break" with scenarios {
+  input = acme_and_bolt + """
+    30% <= speed <= 70%
+    speed + quality = 100%
+    30% <= speed <= 70%
+    quality >= 30%
+    [current]
+    speed = 80%
+    quality = 20%
+
+    """
+  stdout = """
+    Would other weights change it? Yes.
+    Acme leads at the current weights.
+
+    How the scores count
+      speed    higher is better
+      quality  higher is better
+
+    Current weights
+      speed  quality
+      80%    20%
+
+    The current weights aren't acceptable, because they break:
+      line 6:  30% <= speed <= 70%
+      line 8:  30% <= speed <= 70%
+      line 9:  quality >= 30%
+
+    Ranking at the current weights
+      1.  Acme  7.6
+      2.  Bolt  4
+
+    Smallest shift that dethrones Acme
+      Move 30% of the weight, and Bolt draws level.
+      Any further step toward the last row puts it ahead of Acme.
+
+             speed  quality  Acme  Bolt
+      now    80%    20%      7.6   4
+      shift  -30%   +30%
+      level  50%    50%      5.5   5.5
+      ahead  30%    70%      4.1   6.5
+
+    Who can win
+                     speed  quality
+      Acme  wins at  70%    30%
+      Bolt  wins at  30%    70%
+
+    Who is ruled out
+      Nobody.
+
+    Who always beats whom
+      Nobody.
+
+    The acceptable weights have 2 corners
+      speed  quality  first there
+      70%    30%      Acme
+      30%    70%      Bolt
+
+    """
+  with_tool(() => {
+    expect run_command("", input: input) == CommandResult { stdout }
+  })
+}
