@@ -198,6 +198,10 @@ fn corner_from(region: Region, wall: Size, corners: [Corner], source: Source) ->
 // Returns the corners that are left once the wall is in place.
 fn cut(region: Region, wall: Size, corners: [Corner]) -> List<Corner> {
   proved require wall < region.wall_count() and are_corners(region, wall, corners)
+
+  // A wall that cuts nothing off would still slow every later cut, since corners that share it look
+  // more like the ends of an edge.
+  proved require any corner in corners { corner.height(region, wall) < 0 }
   claim are_corners(region, wall + 1, result)
 
   sources = find_sources(region, wall, corners)

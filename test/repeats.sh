@@ -21,9 +21,13 @@ run_plain() {
 }
 
 # Adds the lines on standard input to the scorecard.
-expect_same_report() {
+run_padded() {
   cat card - > padded
   timeout "$limit" "$PROGRAM" padded > out || { echo "$1: no report in $limit seconds"; exit 1; }
+}
+
+expect_same_report() {
+  run_padded "$1"
   cmp plain out
 }
 
@@ -35,3 +39,49 @@ for_each_criterion 14 '3% <= @ <= 12%' | expect_same_report 'a list pasted twice
 { acme_and_bolt 15; for_each_criterion 15 '3% <= @ <= 11%'; } > card
 run_plain
 echo "$(seq -s ' + ' -f 'c%g' 15) = 100%" | expect_same_report 'weights that add up to 100%'
+
+# Prints lines that add nothing to a range from $2% to $3% on each of $1 criteria: the same ranges in
+# the same words and in others, lines that every weighting meets, and lines that the ranges imply.
+nothing_new() {
+  for times in 2 3 4 5 6; do
+    for_each_criterion "$1" "$2% <= @ <= $3%"
+    for_each_criterion "$1" "$times * @ >= $((times * $2))%"
+    for_each_criterion "$1" "1 - @ >= $((100 - $3))/100"
+    for_each_criterion "$1" "0 <= $times * @ + c1"
+    for_each_criterion "$1" '@ = @'
+  done
+
+  for_each_criterion "$1" "@ + c1 >= $((2 * $2))%"
+}
+
+# The time goes on the corners.
+{ acme_and_bolt 13; for_each_criterion 13 '3% <= @ <= 13%'; } > card
+run_plain
+nothing_new 13 3 13 | expect_same_report 'many corners'
+
+# The time goes on who beats whom. Other weights may be shown where several are equally good, so this
+# compares just that part.
+{
+  acme_and_bolt 8 | head -n 2
+  awk 'BEGIN {
+    for (option = 1; option <= 150; option++) {
+      printf "agency %d", option
+      for (c = 1; c <= 8; c++) printf ",%d", (seed = (seed * 75 + 74) % 65537) % 100
+      print ""
+    }
+  }'
+  echo '[agreed]'
+  for_each_criterion 8 '5% <= @ <= 20%'
+} > card
+run_plain
+nothing_new 8 5 20 | run_padded 'many options'
+sed -n '/^Who always beats whom/,$p' plain > expected
+sed -n '/^Who always beats whom/,$p' out | cmp - expected
+
+# The time goes on the contradictions, and each copy of the list has its own.
+acme_and_bolt 14 > card
+for copy in $(seq 40); do for_each_criterion 14 '3% <= @ <= 7%'; done >> card
+code=0
+timeout 10 "$PROGRAM" card > out || code=$?
+test "$code" = 1 || { echo "many contradictions: exit code $code"; exit 1; }
+test "$(grep -c '^  line ' out)" = 560
