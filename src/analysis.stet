@@ -3,6 +3,7 @@ import ./conflicts { Conflict, are_true_conflicts, find_conflicts }
 import ./corners { are_true_corners, find_corners, hide_nothing }
 import ./matchups { Matchup, find_matchup, is_true_matchup }
 import ./middle { find_middle }
+import ./repeats { without_repeats }
 import ./scorecard { Scorecard }
 import ./shifts { Shift, find_smallest_shift, is_smallest_shift, shows_first_rival }
 import ./standings { Standing, find_standing, is_true_standing, round_standing }
@@ -45,8 +46,11 @@ spec fn are_true_matchups(card: Scorecard, matchups: [List<Matchup>]) -> Bool {
 fn all_matchups(card: Scorecard) -> List<List<Matchup>> {
   claim are_true_matchups(card, result)
 
+  // Only a search whose answer is yes or no can skip the repeats. In the others, they may decide
+  // which of several equally good answers is found.
+  lean = Scorecard { ..card, preferences: without_repeats(card.preferences) }
   options = card.all_options()
-  options.map(option => options.map(rival => find_matchup(card, option, rival)))
+  options.map(option => options.map(rival => find_matchup(lean, option, rival)))
 }
 
 spec fn are_true_leaders(card: Scorecard, current: Weights, leaders: [Leader]) -> Bool {

@@ -1,4 +1,5 @@
 // Finds the preferences that contradict each other.
+import ./repeats { without_repeats }
 import ./scorecard { Preference, Scorecard, all_hold, rows_of }
 import ./search { find_weights, none_negative }
 import ./weights { Weights }
@@ -92,7 +93,8 @@ pub fn find_conflicts(card: Scorecard) -> List<Conflict> {
       }
     }
 
-    conflict = narrow(card.criteria.size, rest)
+    // Later lines are dropped first, so a repeat would never be needed. It stays in `rest`.
+    conflict = narrow(card.criteria.size, without_repeats(rest))
     rest.retain(preference => not conflict.has(preference))
     conflicts.push(conflict)
   }

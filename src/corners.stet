@@ -2,7 +2,7 @@
 //
 // It starts with the corners that put all the weight on one criterion, and cuts the region with one
 // row at a time. A cut drops the corners on its wrong side, and adds one on each edge that it
-// crosses.
+// crosses. A row that would drop none is passed over.
 part proofs/corners, proofs/complete, proofs/listed
 
 import big { Integer }
@@ -12,6 +12,7 @@ import ./region {
   Region, Vector, heights_blend, heights_of_weights, holds_if_acceptable, less_slack,
   total_of_weights, vector_of, weights_are_point,
 }
+import ./repeats { without_repeats }
 import ./scorecard { Scorecard, has_rows_of, rows_of }
 import ./walls { Walls }
 import ./weights {
@@ -294,13 +295,16 @@ pub fn find_corners(card: Scorecard) -> List<Weights> {
   claim are_true_corners(card, result)
   claim hide_nothing(card, result)
 
-  region = Region { size: card.criteria.size, rows: tightest_first(rows_of(card.preferences)) }
+  var region = Region { size: card.criteria.size, rows: [] }
   var corners = List.filled_by(region.size, criterion => lone_criterion(region, criterion))
   proof first_corners(region, corners)
-  for wall in region.size..region.size + region.rows.size {
+  for row in tightest_first(rows_of(without_repeats(card.preferences))) {
     // These are the corners of the region that the walls so far enclose.
-    invariant are_corners(region, wall, corners)
+    invariant are_corners(region, region.wall_count(), corners)
 
+    if corners.all(corner => not corner.weights.weigh(row).negative) { continue }
+    wall = region.size + region.rows.size
+    region.rows.push(row)
     corners = cut(region, wall, corners)
   }
 

@@ -122,3 +122,10 @@ test "a list reads back as the names in it" (drawn: List<Name>) {
     .filter(word => not word.is_empty())
   if not words.is_empty() { expect printed.names(listed(words)) == words }
 }
+
+// The solver's path depends on every row that it's given, so these searches have to keep them all.
+test "a repeated line still has its say in which of two equally good answers is shown" {
+  options = "Acme, 1, 1, 2\nBolt, 1, 3, 2\nCrux, 3, 1, 0\nDune, 1, 2, 3"
+  expect report_on(options, "b >= 20%\nb <= a").contains("Acme  always trails Bolt\n")
+  expect report_on(options, "b >= 20%\nb <= a\n3 * b >= 60%").contains("Acme  always trails Dune\n")
+}

@@ -61,6 +61,15 @@ pub fn in_lowest_terms(parts: [Integer]) -> Weights {
   weights
 }
 
+// Returns the smallest numbers that have the same proportions and signs.
+pub fn reduced(row: [Integer]) -> Row {
+  var common = integer(0)
+  for number in row { common = gcd(common, number) }
+  row.map(number => divide_exactly(number, common))
+}
+
+pub fn is_never_negative(row: [Integer]) -> Bool { row.all(number => not number.negative) }
+
 pub fn Weights.shares(self) -> List<Fraction> {
   claim result.size == @parts.size
   claim every at, share in result { share.is_ratio(entry(@parts, at), @whole.value()) }

@@ -1,0 +1,27 @@
+// Finds the preferences that say nothing new, so that no time is spent on them.
+import ./scorecard { Preference, all_hold }
+import ./weights { Row, Weights, is_never_negative, reduced, weighed }
+
+// Leaves out each preference whose rows are all met by every weighting, or are in the same
+// proportions as rows of earlier ones.
+pub fn without_repeats(preferences: [Preference]) -> List<Preference> {
+  claim every preference in result { preferences.has(preference) }
+  claim every weights: Weights { all_hold(result, weights) == all_hold(preferences, weights) }
+
+  var kept = List<Preference>(), seen = Set<Row>()
+  for at, preference in preferences {
+    invariant every each in kept { preferences.has(each) }
+    invariant every weights: Weights {
+      all_hold(kept, weights) == all_hold(preferences[..at], weights)
+    }
+
+    var is_new = false
+    for row in preference.rows {
+      if not is_never_negative(row) and seen.add(reduced(row)) { is_new = true }
+    }
+
+    if is_new { kept.push(preference) }
+  }
+
+  kept
+}
