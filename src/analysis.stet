@@ -1,7 +1,7 @@
 // Answers every question about a scorecard, once its preferences are known to be compatible.
 import ./conflicts { Conflict, are_true_conflicts, find_conflicts }
 import ./corners { are_true_corners, find_corners, hide_nothing }
-import ./matchups { Matchup, find_matchup, is_true_matchup }
+import ./matchups { Matchup, find_matchup, is_true_matchup, same_matchup }
 import ./middle { find_middle }
 import ./repeats { without_repeats }
 import ./scorecard { Scorecard }
@@ -50,7 +50,14 @@ fn all_matchups(card: Scorecard) -> List<List<Matchup>> {
   // which of several equally good answers is found.
   lean = Scorecard { ..card, preferences: without_repeats(card.preferences) }
   options = card.all_options()
-  options.map(option => options.map(rival => find_matchup(lean, option, rival)))
+  matchups = options.map(option => options.map(rival => find_matchup(lean, option, rival)))
+  prove every option, row in matchups {
+    every rival, matchup in row { is_true_matchup(card, option, rival, matchup) }
+  } by {
+    same_matchup(lean, card, option, rival, matchup)
+  }
+
+  matchups
 }
 
 spec fn are_true_leaders(card: Scorecard, current: Weights, leaders: [Leader]) -> Bool {

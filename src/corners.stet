@@ -9,11 +9,12 @@ import big { Integer }
 import ./cut_order { tightest_first }
 import ./fraction { integer }
 import ./region {
-  Region, Vector, heights_blend, heights_of_weights, holds_if_acceptable, less_slack,
-  total_of_weights, vector_of, weights_are_point,
+  Region, Vector, heights_blend, heights_of_weights, holds_if_acceptable, less_slack, point_or_zero,
+  same_heights, total_of_weights, totals_blend, vector_of, weights_are_point,
 }
 import ./repeats { without_repeats }
-import ./scorecard { Scorecard, has_rows_of, rows_of }
+import ./scorecard { Scorecard, rows_of }
+import ./search { none_negative }
 import ./walls { Walls }
 import ./weights {
   Row, Weights, add_multiple, constant_row, entry, in_lowest_terms, is_divided, weighed,
@@ -226,6 +227,16 @@ fn cut(region: Region, wall: Size, corners: [Corner]) -> List<Corner> {
   left
 }
 
+fn cuts_any_off(row: Row, corners: [Corner]) -> Bool {
+  claim result == any corner in corners { weighed(row, corner.weights) < 0 }
+
+  for corner in corners {
+    if corner.weights.weigh(row).compare(integer(0)) < 0 { return true }
+  }
+
+  false
+}
+
 // Orders by the weight of the first criterion, highest first, then by the second, and so on.
 fn comes_before(a: Weights, b: Weights) -> Bool {
   for at, part in a.parts {
@@ -298,13 +309,21 @@ pub fn find_corners(card: Scorecard) -> List<Weights> {
   var region = Region { size: card.criteria.size, rows: [] }
   var corners = List.filled_by(region.size, criterion => lone_criterion(region, criterion))
   proof first_corners(region, corners)
-  for row in tightest_first(rows_of(without_repeats(card.preferences))) {
+  rows = tightest_first(rows_of(without_repeats(card.preferences)))
+  for at, row in rows {
     // These are the corners of the region that the walls so far enclose.
     invariant are_corners(region, region.wall_count(), corners)
+    invariant region.size == card.criteria.size and stands_for(region, rows[..at])
 
-    if corners.all(corner => not corner.weights.weigh(row).negative) { continue }
+    if not cuts_any_off(row, corners) {
+      proof met_at_corners(region, corners, row)
+      continue
+    }
+
+    spec before = region
     wall = region.size + region.rows.size
     region.rows.push(row)
+    proof before_cut(before, region, row, corners)
     corners = cut(region, wall, corners)
   }
 

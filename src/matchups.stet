@@ -29,6 +29,24 @@ pub spec fn is_true_matchup(card: Scorecard, option: Int, rival: Int, matchup: M
     and (if matchup is :ahead_or_level { can_be_ahead(card, option, rival) })
 }
 
+// A matchup depends on which weights are acceptable, and not on how that was said.
+pub proof fn same_matchup(
+  card: Scorecard,
+  other: Scorecard,
+  option: Int,
+  rival: Int,
+  matchup: Matchup,
+) {
+  require card.options == other.options
+  require every weights: Weights { card.accepts(weights) == other.accepts(weights) }
+  require is_true_matchup(card, option, rival, matchup)
+  claim is_true_matchup(other, option, rival, matchup)
+
+  prove can_be_ahead(card, option, rival) == can_be_ahead(other, option, rival)
+  prove can_be_ahead(card, rival, option) == can_be_ahead(other, rival, option)
+  prove is_always_ahead(card, option, rival) == is_always_ahead(other, option, rival)
+}
+
 fn can_keep_up(card: Scorecard, option: Size, rival: Size) -> Bool {
   claim result == not is_always_ahead(card, rival, option)
 

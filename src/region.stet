@@ -130,6 +130,13 @@ pub proof fn heights_of_weights(region: Region, weights: Weights) {
   }
 }
 
+pub proof fn same_heights(before: Region, region: Region, row: Row) {
+  require region.size == before.size, region.rows == before.rows + [row]
+  claim every v: Vector {
+    every wall in 0..before.wall_count() { region.height(wall, v) == before.height(wall, v) }
+  }
+}
+
 pub proof fn holds_if_acceptable(region: Region, weights: Weights) {
   require weights.parts.size == region.size
   claim region.holds(region.wall_count(), vector_of(weights)) == none_negative(region.rows, weights)

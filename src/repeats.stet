@@ -1,5 +1,6 @@
 // Finds the preferences that say nothing new, so that no time is spent on them.
 import ./scorecard { Preference, all_hold }
+import ./search { none_negative }
 import ./weights { Row, Weights, is_never_negative, reduced, weighed }
 
 // Leaves out each preference whose rows are all met by every weighting, or are in the same
@@ -15,8 +16,21 @@ pub fn without_repeats(preferences: [Preference]) -> List<Preference> {
       all_hold(kept, weights) == all_hold(preferences[..at], weights)
     }
 
+    invariant every weights: Weights {
+      if all_hold(kept, weights) {
+        every row in seen { weighed(row, weights) >= 0 }
+      }
+    }
+
     var is_new = false
-    for row in preference.rows {
+    for done, row in preference.rows {
+      invariant every weights: Weights {
+        if all_hold(kept, weights) and (not is_new or none_negative(preference.rows, weights)) {
+          none_negative(preference.rows[..done], weights)
+            and every other in seen { weighed(other, weights) >= 0 }
+        }
+      }
+
       if not is_never_negative(row) and seen.add(reduced(row)) { is_new = true }
     }
 

@@ -63,12 +63,34 @@ pub fn in_lowest_terms(parts: [Integer]) -> Weights {
 
 // Returns the smallest numbers that have the same proportions and signs.
 pub fn reduced(row: [Integer]) -> Row {
+  claim every weights: Weights {
+    (weighed(result, weights) >= 0) == (weighed(row, weights) >= 0)
+  }
+
   var common = integer(0)
   for number in row { common = gcd(common, number) }
-  row.map(number => divide_exactly(number, common))
+  smaller = row.map(number => divide_exactly(number, common))
+  prove every weights: Weights {
+    weighed(row, weights) == common.value() * weighed(smaller, weights)
+  } by {
+    totals_add_up(row, [], common.value(), smaller, weights.parts, weights.parts.size)
+  }
+
+  smaller
 }
 
-pub fn is_never_negative(row: [Integer]) -> Bool { row.all(number => not number.negative) }
+pub fn is_never_negative(row: [Integer]) -> Bool {
+  claim if result {
+    every weights: Weights { weighed(row, weights) >= 0 }
+  }
+
+  if row.any(number => number.negative) { return false }
+  prove every weights: Weights { weighed(row, weights) >= 0 } by {
+    sum_le(range_list(0, weights.parts.size), _ => 0, i => entry(row, i) * entry(weights.parts, i))
+  }
+
+  true
+}
 
 pub fn Weights.shares(self) -> List<Fraction> {
   claim result.size == @parts.size

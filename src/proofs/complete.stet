@@ -237,3 +237,49 @@ proof fn first_corners(region: Region, corners: [Corner]) {
     }
   }
 }
+
+// A row that every corner meets is met in the whole region.
+proof fn met_at_points(region: Region, corners: [Corner], row: [Integer], point: Vector) {
+  spec count = region.wall_count()
+
+  require are_corners(region, count, corners), region.holds(count, point)
+  require every corner in corners { weighed(row, corner.weights) >= 0 }
+
+  claim region.total(row, point) >= 0
+
+  if not region.is_point(count, point) {
+    point_or_zero(region, count, row, point)
+  } else if region.total(row, point) < 0 {
+    spec at = corner_beside(region, count, corners, row, point)
+    total_of_weights(region, row, corners[at].weights)
+  }
+}
+
+proof fn met_at_corners(region: Region, corners: [Corner], row: [Integer]) {
+  require are_corners(region, region.wall_count(), corners)
+  require every corner in corners { weighed(row, corner.weights) >= 0 }
+  claim every weights: Weights {
+    if weights.parts.size == region.size and none_negative(region.rows, weights) {
+      weighed(row, weights) >= 0
+    }
+  } by {
+    holds_if_acceptable(region, weights)
+    total_of_weights(region, row, weights)
+    met_at_points(region, corners, row, vector_of(weights))
+  }
+}
+
+// Adding a row changes nothing about the walls before it.
+proof fn before_cut(before: Region, region: Region, row: Row, corners: [Corner]) {
+  spec wall = before.wall_count()
+
+  require region.size == before.size, region.rows == before.rows + [row]
+  require are_corners(before, wall, corners)
+
+  claim are_corners(region, wall, corners)
+  claim every corner in corners { corner.height(region, wall) == weighed(row, corner.weights) } by {
+    heights_of_weights(region, corner.weights)
+  }
+
+  same_heights(before, region, row)
+}

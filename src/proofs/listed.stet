@@ -1,8 +1,25 @@
 // From what the cuts keep true to what `find_corners` claims.
 part of corners
 
+// The region has some of these rows, and weights that meet those meet them all.
+spec fn stands_for(region: Region, rows: [Row]) -> Bool {
+  every row in region.rows { rows.has(row) } and every weights: Weights {
+    if weights.parts.size == region.size and none_negative(region.rows, weights) {
+      none_negative(rows, weights)
+    }
+  }
+}
+
 spec fn is_region_of(card: Scorecard, region: Region) -> Bool {
-  region.size == card.criteria.size and has_rows_of(region.rows, card.preferences)
+  region.size == card.criteria.size
+    and every row in region.rows {
+      any preference in card.preferences { preference.rows.has(row) }
+    }
+    and every weights: Weights {
+      if weights.parts.size == region.size and none_negative(region.rows, weights) {
+        card.accepts(weights)
+      }
+    }
 }
 
 proof fn accepts_points(card: Scorecard, region: Region, weights: Weights) {
@@ -17,8 +34,8 @@ proof fn limits_are_walls(card: Scorecard, region: Region, weights: Weights, oth
   require is_region_of(card, region),
     weights.parts.size == region.size,
     other.parts.size == region.size
-  claim is_at_same_limits(card, weights, other)
-    == region.is_within(region.wall_count(), vector_of(other), vector_of(weights))
+  require is_at_same_limits(card, weights, other)
+  claim region.is_within(region.wall_count(), vector_of(other), vector_of(weights))
 
   heights_of_weights(region, weights)
   heights_of_weights(region, other)
@@ -28,6 +45,42 @@ proof fn limits_are_walls(card: Scorecard, region: Region, weights: Weights, oth
   } by {
     total_of_weights(region, region.rows[wall - region.size], weights)
     total_of_weights(region, region.rows[wall - region.size], other)
+  }
+}
+
+// This covers the rows that were passed over too. If the weights only just met one and the other
+// weights did better, sliding away from those would break it without leaving the region.
+proof fn walls_are_limits(
+  card: Scorecard,
+  region: Region,
+  corners: [Corner],
+  weights: Weights,
+  other: Weights,
+) {
+  spec count = region.wall_count()
+
+  require is_region_of(card, region), are_corners(region, count, corners)
+  require card.accepts(weights), card.accepts(other)
+  require every corner in corners { card.accepts(corner.weights) }
+  require region.is_within(count, vector_of(other), vector_of(weights))
+
+  claim is_at_same_limits(card, weights, other)
+
+  accepts_points(card, region, weights)
+  accepts_points(card, region, other)
+  heights_of_weights(region, weights)
+  heights_of_weights(region, other)
+  spec (u, v) = (vector_of(weights), vector_of(other))
+  spec slide = region.slide(count, u, v)
+  prove every preference in card.preferences {
+    every row in preference.rows {
+      if weighed(row, weights) == 0 { weighed(row, other) == 0 }
+    }
+  } by {
+    total_of_weights(region, row, weights)
+    total_of_weights(region, row, other)
+    totals_blend(region, row, 1, slide.end, slide.keep, u, -slide.away, v)
+    met_at_points(region, corners, row, slide.end)
   }
 }
 
@@ -120,8 +173,9 @@ proof fn last_corners(card: Scorecard, region: Region, corners: [Corner], listed
       any corner in listed { are_same(weights, corner) }
     }
   } by {
+    accepts_points(card, region, weights)
     spec at = corner_within(region, count, corners, vector_of(weights))
-    limits_are_walls(card, region, weights, listed[at])
+    walls_are_limits(card, region, corners, weights, listed[at])
   }
 
   prove every limit: Row {
