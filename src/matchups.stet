@@ -41,10 +41,6 @@ pub proof fn same_matchup(
   require every weights: Weights { card.accepts(weights) == other.accepts(weights) }
   require is_true_matchup(card, option, rival, matchup)
   claim is_true_matchup(other, option, rival, matchup)
-
-  prove can_be_ahead(card, option, rival) == can_be_ahead(other, option, rival)
-  prove can_be_ahead(card, rival, option) == can_be_ahead(other, rival, option)
-  prove is_always_ahead(card, option, rival) == is_always_ahead(other, option, rival)
 }
 
 fn can_keep_up(card: Scorecard, option: Size, rival: Size) -> Bool {

@@ -10,20 +10,10 @@ pub fn without_repeats(preferences: [Preference]) -> List<Preference> {
   claim every weights: Weights { all_hold(result, weights) == all_hold(preferences, weights) }
 
   var kept = List<Preference>(), seen = Set<Row>()
-  for at, preference in preferences {
-    invariant every each in kept { preferences.has(each) }
-    invariant every weights: Weights {
-      all_hold(kept, weights) == all_hold(preferences[..at], weights)
-    }
-
-    invariant every weights: Weights {
-      if all_hold(kept, weights) {
-        every row in seen { weighed(row, weights) >= 0 }
-      }
-    }
-
+  for preference in preferences {
     var is_new = false
     for done, row in preference.rows {
+      // Every row that's been seen follows from the preferences that are kept.
       invariant every weights: Weights {
         if all_hold(kept, weights) and (not is_new or none_negative(preference.rows, weights)) {
           none_negative(preference.rows[..done], weights)

@@ -84,12 +84,7 @@ pub fn is_never_negative(row: [Integer]) -> Bool {
     every weights: Weights { weighed(row, weights) >= 0 }
   }
 
-  if row.any(number => number.negative) { return false }
-  prove every weights: Weights { weighed(row, weights) >= 0 } by {
-    sum_le(range_list(0, weights.parts.size), _ => 0, i => entry(row, i) * entry(weights.parts, i))
-  }
-
-  true
+  row.all(number => not number.negative)
 }
 
 pub fn Weights.shares(self) -> List<Fraction> {

@@ -221,6 +221,7 @@ proof fn cut_reaches(
   prove 0 <= at < left.size and region.is_within(wall + 1, left[at].vector(), point)
 }
 
+// This is where the cuts start: a point that weights a criterion has that one's corner on its face.
 proof fn first_corners(region: Region, corners: [Corner]) {
   require corners.size == region.size and every at, corner in corners {
     corner.fits(region, region.size)
@@ -263,7 +264,6 @@ proof fn met_at_corners(region: Region, corners: [Corner], row: [Integer]) {
       weighed(row, weights) >= 0
     }
   } by {
-    holds_if_acceptable(region, weights)
     total_of_weights(region, row, weights)
     met_at_points(region, corners, row, vector_of(weights))
   }

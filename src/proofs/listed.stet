@@ -42,9 +42,6 @@ proof fn limits_are_walls(card: Scorecard, region: Region, weights: Weights, oth
   prove every wall in region.size..region.wall_count() {
     region.height(wall, vector_of(weights)) == weighed(region.rows[wall - region.size], weights)
       and region.height(wall, vector_of(other)) == weighed(region.rows[wall - region.size], other)
-  } by {
-    total_of_weights(region, region.rows[wall - region.size], weights)
-    total_of_weights(region, region.rows[wall - region.size], other)
   }
 }
 
@@ -68,7 +65,6 @@ proof fn walls_are_limits(
 
   accepts_points(card, region, weights)
   accepts_points(card, region, other)
-  heights_of_weights(region, weights)
   heights_of_weights(region, other)
   spec (u, v) = (vector_of(weights), vector_of(other))
   spec slide = region.slide(count, u, v)
@@ -150,7 +146,6 @@ proof fn last_corners(card: Scorecard, region: Region, corners: [Corner], listed
   claim are_true_corners(card, listed) and hide_nothing(card, listed)
 
   prove every at, corner in listed { is_corner(card, corner) } by {
-    accepts_points(card, region, corner)
     prove every other: Weights {
       if card.accepts(other) and is_at_same_limits(card, corner, other) { are_same(corner, other) }
     } by {
@@ -173,7 +168,6 @@ proof fn last_corners(card: Scorecard, region: Region, corners: [Corner], listed
       any corner in listed { are_same(weights, corner) }
     }
   } by {
-    accepts_points(card, region, weights)
     spec at = corner_within(region, count, corners, vector_of(weights))
     walls_are_limits(card, region, corners, weights, listed[at])
   }
