@@ -1,7 +1,7 @@
 # Notes
 
 ## Open questions about the spec
-- With `--round`, what should a row show if rounding would break rule 1? Under `speed >= 12.4%`, a win at 12.4% rounds to 12%, which we wouldn't accept, and a narrow win or a tie can round to a loss. For now such a row stays exact. Other whole percents, such as 13%, sometimes work, but they aren't the rounding that was asked for, so they aren't looked for.
+- Should a list's marker be refused where it also reads as arithmetic? `1 - speed >= 50%` and `1. - speed <= 40%` are read as subtractions, `2. * quality >= 60%` as a multiplier, and `1.2 * cost <= 50%` could be item 1. A second preference that begins with its own `-` or `*` can join the first in the same way. For now they're read as they're written, since the same lines can be meant that way. The forms with a `*` are exceptions to rule 12.
 
 ## Rules that must always hold
 1. Every possible winner comes with weights that we'd accept, that add up to exactly one, and that put it first.
@@ -34,7 +34,7 @@
 - A scale's ends are shown as they were typed, and one from the scores as in the first row that has that value. A score that's exactly at an end isn't capped.
 - With scales, points and totals that aren't exact to two decimals are shown only rounded, with halves rounded up. Places and ties go by the exact values, so two totals that look the same may have different places. Every other rounded number follows its exact value, and has halves rounded to even.
 - With `--round`, each weight in a row of "Who can win" is rounded down to a whole percent. The percents that are left go one each to the weights that lost the most, and to the earlier criterion where two lost the same.
-- A row is rounded only if the rounded weights are acceptable and its words stay true: "wins at" needs the option first alone, and "at best ties" needs it to share first place. Otherwise that whole row is as it is without `--round`, with no remark, and the other rows are still rounded.
+- A row is rounded only if the rounded weights are acceptable and its words stay true: "wins at" needs the option first alone, and "at best ties" needs it to share first place. Otherwise that whole row is as it is without `--round`, with no remark, and the other rows are still rounded. No other whole percents are looked for.
 - A percentage is always hundredths, so a score of `85%` is 0.85.
 - In one column of [scores], every score has a `%` or none has. A zero may be written either way, and settles nothing. The refusal names the criterion, and the first line that differs from the column's first score that isn't zero. Different columns may differ.
 - A scale is refused if it's in neither form, is for an unknown criterion or one that already has a scale, has equal ends, or has ends that go against its heading's `(lower is better)` or `(higher is better)`. So are ends that differ about `%` from each other or from their column, where a zero again settles nothing. The refusal names the line and the criterion, even if the preferences are contradictory too.
@@ -44,7 +44,8 @@
 - A number that stands alone, a minus sign and another number that stands alone are refused as a range, as in `cost = 20%-30%`. If the line also lacks a `%`, it's the range that's named.
 - A minus sign that touches a number on both sides is refused as a range too, even if they're multipliers, as in `quality = 1-2 * speed`. A space on either side makes it a subtraction, and digits in a criterion's name aren't a number. If such a line also lacks a `%`, as `quality = 2-3 * speed` does, the refusal says both.
 - `cost <= 40` is refused as a missing `%`. That goes for any number that stands alone, has no `%`, and is above 1, whatever the multipliers on its line. So `3 * cost <= 2` has to be written as `cost <= 2/3`.
-- A line that merely allows every weighting, such as `cost <= 1`, gets no warning.
+- A line that merely allows every weighting, such as `cost <= 1`, gets no warning, and nor does a repeat. Where several weights or rivals are equally good to show, such a line may change which are shown.
+- A bullet, or a number that's right before a criterion, is named only if its line has no other mistake. A line with an odd line break inside is named before any mistake in the sections' contents, even on an earlier line.
 - Every criterion needs a weight in [current]. If any has a `%`, they have to add up to exactly 100%.
 - Separate contradictions are all named in one run, and no line is named twice. So where two share a line, mending one may uncover the other.
 - Options that tie at the current weights are all leaders, and each gets its own shift, which may be zero.

@@ -31,12 +31,13 @@ This is [examples/agencies.txt](examples/agencies.txt):
     quality = 60%
 
 - **[scores]** has a row of headings, and a row for each option, separated by commas or by tabs. Put a name in quotes if it has a comma, or if it's an option's and begins with `#`, as `"#1 Staffing"` does. Higher is better, unless a heading ends with `(lower is better)`. If a heading's words leave that in doubt, you're asked to end it with that or with `(higher is better)`. Without [scales], scores are used as they are, so put them all on one scale. In one column, either every score has a `%` or none has, though a zero may be written either way.
-- **A criterion's name can't have a `#` that stands alone,** in quotes or not, since a preference about it would be taken for a comment. Write `No. of hires` for `# of hires`. `C#` and `#hires` are good names.
+- **A criterion's name can't have a `#` that stands alone,** in quotes or not, since a preference about it would be taken for a comment. Write `No. of hires` for `# of hires`. `C#` and `#hires` are good names. After the last heading, such a `#` outside quotes still begins a comment, so `Avg # of hires` there is a criterion called `Avg`.
 - **[scales]** is optional, and lets each criterion be [scored in its own units](#scores-in-their-own-units).
 - **[agreed]** is optional. Each line compares sums of weights with `>=`, `<=` or `=`, as in `speed + cost <= 60%` or `quality >= cost + 5%`. Write a range as `20% <= cost <= 30%`, since `20%-30%` is refused. So is any minus sign that touches a number on both sides, as in `quality = 1-2 * speed`, so put spaces around one that subtracts. Weights are never negative, and add up to 100%.
 - **A multiplier needs its `*` or `×`.** A number right before a criterion is refused anywhere on a line, as in `quality >= 2 speed`, though digits in a criterion's name aren't a number. So a numbered list is refused, as in `1. speed >= 50%`.
 - **Each preference needs its own line,** so `speed >= 60%   quality >= 10%` is refused.
-- **Take the bullets off a list** that you paste into [agreed]. A preference that begins with a minus sign is refused, as `- speed <= 40%` and `-speed <= 40%` are, unless the sign touches a number, as in `-10% <= speed - quality <= 10%`. So **a bullet that touches a number is read as a minus sign:** `-20% <= cost` allows every weighting.
+- **Take the bullets off a list** that you paste into [agreed]. A preference that begins with a minus sign is refused, as `- speed <= 40%` and `-speed <= 40%` are, unless the sign touches a number, as in `-10% <= speed - quality <= 10%`. So **a bullet that touches a number is read as a minus sign:** `-20% <= cost` allows every weighting. Any other marker that makes good arithmetic is read as that too, as in `1 - speed >= 50%`.
+- A preference that repeats another, in the same words or in others, or that every weighting meets, is accepted and costs [next to no time](#size). It's named like any other line, if it's in a contradiction or the current weights break it.
 - **[current]** is optional, and has the weights in use today, as percentages or as proportions such as 1, 2 and 4. Without it, weights in the middle of the acceptable ones are used.
 - A number may look like `7`, `0.25`, `1/3` or `12.5%`. A `#` that stands alone begins a comment.
 - Lines end with LF or CRLF. Anywhere in the file, even in a comment, a line is refused if it has text on both sides of a lone CR, a vertical tab, a form feed, U+0085, U+2028 or U+2029.
@@ -117,7 +118,7 @@ With scales, points and totals that aren't exact to two decimals are shown only 
 
 ## What's proved, checked and tested
 
-The proofs start from the scorecard once it has been read into numbers, and end at the exact values that the report is made from. **Reading the scorecard and writing the report are only tested.** So "acceptable" below means acceptable under [agreed] as it was read. If a line is misread, or taken for a comment, no proof or check notices. [REVIEWS.md](REVIEWS.md) has cases where that happens.
+The proofs start from the scorecard once it has been read into numbers, and end at the exact values that the report is made from. **Reading the scorecard and writing the report are only tested.** So "acceptable" below means acceptable under [agreed] as it was read. If a line is misread, or taken for a comment, no proof or check notices. A bullet that touches a number is one such case.
 
 The proofs cover every run that finishes, and don't say that a run does. The main claims are on `analyze`, in src/analysis.stet.
 
@@ -145,16 +146,19 @@ The proofs cover every run that finishes, and don't say that a run does. The mai
 It's also checked on every run that a criterion's scale runs in the direction that's recorded for the report.
 
 **Only tested:**
-- Reading the scorecard, including which way each criterion counts. Generated preferences, with chains, every comparison, subtraction and lone numbers, are compared with what their words mean. So are generated headings that say which scores are better, and tables in generated layouts. Generated ranges, lone numbers above 1, columns that mix `%`, and options' rows with a `#` in front are checked to be refused, and their harmless neighbors to be read.
+- Reading the scorecard, including which way each criterion counts. Generated preferences, with chains, every comparison, subtraction and lone numbers, are compared with what their words mean. So are generated headings that say which scores are better, and tables in generated layouts. Generated ranges, lone numbers above 1, columns that mix `%`, and options' rows with a `#` in front are checked to be refused, and their harmless neighbors to be read. So are bullets, lists' numbers, multipliers without a `*`, two preferences on a line, odd line breaks, and names with a `#` that stands alone.
 - Reading [scales], its refusals, matching each scale to its column, and which of several equal scores is shown as an end. Generated scorecards with scales are typed out, and their printed ends and points are compared with a plain model's. Each report is also compared with the one on the same scorecard in other units, and with the one on its exact points typed as scores.
 - Writing the report: its opening "Yes" or "No", its other words, its digits, which value goes in which cell, and a shift's row of changes. Generated scorecards of three criteria and up to five options are typed out, and their reports are read back and checked against the typed words.
 - That `--round` reaches every row of "Who can win", and changes nothing else. Generated scorecards are reported with it and without, and the rows are compared with a plain model's.
 - That the program finishes without a panic, which includes that the solver's evidence always passes.
 - That a winner's lead is its widest before any rounding, that no rival could be left out of those that rule an option out, and that the stand-in weights are in the middle.
+- That lines which change nothing cost next to no time.
 - The order of the corners and of options that share a place, and that fractions are in their lowest terms.
 
 ## Size
 
 There's no fixed limit. A scorecard of 20 options and 6 criteria takes a few hundredths of a second, and 1,000 options with 8 criteria take 20 to 30 seconds, or about 100 with a floor and a ceiling on each. Scales from the scores make the fractions longer, which can add half as much again. Every corner is listed, and their number can grow very fast: a floor and a ceiling on each of 12 criteria can make 5,544, and on each of 16 can make 102,960, which takes about 45 seconds and 300 MB.
+
+A line that repeats another, or that every weighting meets, is left out of the searches that take the most time. So a range on each of 14 criteria takes about 3 seconds, whether the list is pasted once or fifty times. The searches for winners and shifts still use every line, so with 100 options each further copy of a list adds about a twentieth.
 
 With more than about 15 criteria, even a few corners can be slow to find. A ceiling of 6% on each of 18 criteria leaves just 306, but takes about three minutes.
