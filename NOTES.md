@@ -1,8 +1,5 @@
 # Notes
 
-## Open questions about the spec
-- Should a list's marker be refused where it also reads as arithmetic? `1 - speed >= 50%` and `1. - speed <= 40%` are read as subtractions, `2. * quality >= 60%` as a multiplier, and `1.2 * cost <= 50%` could be item 1. A second preference that begins with its own `-` or `*` can join the first in the same way. For now they're read as they're written, since the same lines can be meant that way. The forms with a `*` are exceptions to rule 12.
-
 ## Rules that must always hold
 1. Every possible winner comes with weights that we'd accept, that add up to exactly one, and that put it first.
 2. An option is ruled out only when no acceptable weighting lets it win or tie.
@@ -15,7 +12,7 @@
 9. Points are from 0 to 100, and a better score, in the direction that's reported, never gets fewer.
 10. With scales, every answer is as if the exact points had been typed as higher-is-better scores.
 11. `--round` changes nothing but the weights in "Who can win", and rule 1 holds for them as they're shown.
-12. A list's marker, or a second preference on a line, never becomes a multiplier.
+12. Nothing multiplies a criterion without a `*` or `×`.
 13. A preference about a criterion that was accepted is never taken for a comment.
 
 ## Other rules that a user would notice
@@ -40,6 +37,7 @@
 - A scale is refused if it's in neither form, is for an unknown criterion or one that already has a scale, has equal ends, or has ends that go against its heading's `(lower is better)` or `(higher is better)`. So are ends that differ about `%` from each other or from their column, where a zero again settles nothing. The refusal names the line and the criterion, even if the preferences are contradictory too.
 - If only some criteria have a scale, the refusal names the first without one, and the last scale line. An empty [scales] is the same as none.
 - In a scale, `worst` and `best` each need a space before their number, so that `worst-5` isn't taken for a negative end.
+- A list's marker, or a second preference on a line, that makes good arithmetic is read as it's written, as in `1 - speed >= 50%` and `2. * quality >= 60%`.
 - `<` and `>` are refused, since a region without its edges has no corners.
 - A number that stands alone, a minus sign and another number that stands alone are refused as a range, as in `cost = 20%-30%`. If the line also lacks a `%`, it's the range that's named.
 - A minus sign that touches a number on both sides is refused as a range too, even if they're multipliers, as in `quality = 1-2 * speed`. A space on either side makes it a subtraction, and digits in a criterion's name aren't a number. If such a line also lacks a `%`, as `quality = 2-3 * speed` does, the refusal says both.
