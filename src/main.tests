@@ -858,3 +858,302 @@ test "names a repeated line among those that the current weights break" with sce
     expect run_command("", input: input) == CommandResult { stdout }
   })
 }
+
+test "reads a table with tabs, and quotes a name in a list if it has a comma or an \"and\""
+    with scenarios {
+  input = """
+    [scores]
+    agency\tspeed\tquality
+    Smith, Jones\t9\t3
+    Bolt\t3\t8
+    Hart and Co\t2\t6
+    [agreed]
+    20% <= speed <= 80%
+    """
+  stdout = """
+    Would other weights change it? Yes.
+    "Smith, Jones" leads at the current weights.
+
+    How the scores count
+      speed    higher is better
+      quality  higher is better
+
+    Current weights (none were given, so these are in the middle of the acceptable ones)
+      speed  quality
+      50%    50%
+
+    Ranking at the current weights
+      1.  Smith, Jones  6
+      2.  Bolt          5.5
+      3.  Hart and Co   4
+
+    Smallest shift that dethrones Smith, Jones
+      Move 1/22 (~4.55%) of the weight, and Bolt draws level.
+      Any further step toward the last row puts it ahead of Smith, Jones.
+
+             speed            quality         Smith, Jones   Bolt
+      now    50%              50%             6              5.5
+      shift  -1/22 (~-4.55%)  +1/22 (~4.55%)
+      level  5/11 (~45.45%)   6/11 (~54.55%)  63/11 (~5.73)  63/11 (~5.73)
+      ahead  20%              80%             4.2            7
+
+    Who can win
+                             speed  quality
+      Smith, Jones  wins at  80%    20%
+      Bolt          wins at  20%    80%
+
+    Who is ruled out
+      Hart and Co  always trails Bolt
+
+    Who always beats whom
+      Bolt  always beats  "Hart and Co"
+
+    The acceptable weights have 2 corners
+      speed  quality  first there
+      80%    20%      "Smith, Jones"
+      20%    80%      Bolt
+
+    """
+  with_tool(() => {
+    expect run_command("", input: input) == CommandResult { stdout }
+  })
+}
+
+test "two options that share the lead each get their own answer" with scenarios {
+  input = """
+    [scores]
+    agency, speed, quality
+    Acme, 8, 2
+    Bolt, 2, 8
+    [agreed]
+    speed >= quality
+    [current]
+    speed = 1
+    quality = 1
+    """
+  stdout = """
+    Would other weights change it? Yes.
+    Acme and Bolt share the lead at the current weights.
+
+    How the scores count
+      speed    higher is better
+      quality  higher is better
+
+    Current weights
+      speed  quality
+      50%    50%
+
+    Ranking at the current weights
+      1.  Acme  5
+      1.  Bolt  5
+
+    No shift dethrones Acme
+      No acceptable weights put anyone ahead of it, though Bolt can tie.
+
+    Smallest shift that dethrones Bolt
+      Acme is already level. Any step toward the last row puts it ahead.
+
+             speed  quality  Bolt  Acme
+      now    50%    50%      5     5
+      ahead  100%   0%       2     8
+
+    Who can win
+                              speed  quality
+      Acme  wins at           100%   0%
+      Bolt  at best ties, at  50%    50%
+
+    Who is ruled out
+      Nobody.
+
+    Who always beats whom
+      Acme  beats or ties  Bolt
+
+    The acceptable weights have 2 corners
+      speed  quality  first there
+      100%   0%       Acme
+      50%    50%      Acme and Bolt
+
+    """
+  with_tool(() => {
+    expect run_command("", input: input) == CommandResult { stdout }
+  })
+}
+
+test "measures a shift from current weights that break the agreement" with scenarios {
+  input = """
+    [scores]
+    agency, speed, quality
+    Acme, 9, 2
+    Bolt, 3, 8
+    [agreed]
+    quality >= 60%
+    [current]
+    speed = 75%
+    quality = 25%
+    """
+  stdout = """
+    Would other weights change it? Yes.
+    Acme leads at the current weights.
+
+    How the scores count
+      speed    higher is better
+      quality  higher is better
+
+    Current weights
+      speed  quality
+      75%    25%
+
+    The current weights aren't acceptable, because they break:
+      line 6:  quality >= 60%
+
+    Ranking at the current weights
+      1.  Acme  7.25
+      2.  Bolt  4.25
+
+    Smallest shift that dethrones Acme
+      Move 35% of the weight to meet the agreement, and Bolt is ahead.
+
+             speed  quality  Acme  Bolt
+      now    75%    25%      7.25  4.25
+      shift  -35%   +35%
+      ahead  40%    60%      4.8   6
+
+    Who can win
+                     speed  quality
+      Bolt  wins at  0%     100%
+
+    Who is ruled out
+      Acme  always trails Bolt
+
+    Who always beats whom
+      Bolt  always beats  Acme
+
+    The acceptable weights have 2 corners
+      speed  quality  first there
+      40%    60%      Bolt
+      0%     100%     Bolt
+
+    """
+  with_tool(() => {
+    expect run_command("", input: input) == CommandResult { stdout }
+  })
+}
+
+test "a row stays exact if rounding would take it past a floor" with scenarios {
+  input = """
+    [scores]
+    agency, speed, quality
+    Acme, 9, 2
+    Bolt, 3, 8
+    [agreed]
+    12.4% <= speed <= 90.4%
+    [current]
+    speed = 60%
+    quality = 40%
+    """
+  stdout = """
+    Would other weights change it? Yes.
+    Acme leads at the current weights.
+
+    How the scores count
+      speed    higher is better
+      quality  higher is better
+
+    Current weights
+      speed  quality
+      60%    40%
+
+    Ranking at the current weights
+      1.  Acme  6.2
+      2.  Bolt  5
+
+    Smallest shift that dethrones Acme
+      Move 10% of the weight, and Bolt draws level.
+      Any further step toward the last row puts it ahead of Acme.
+
+             speed  quality  Acme             Bolt
+      now    60%    40%      6.2              5
+      shift  -10%   +10%
+      level  50%    50%      5.5              5.5
+      ahead  12.4%  87.6%    717/250 (~2.87)  7.38
+
+    Who can win
+                     speed  quality
+      Acme  wins at  90%    10%
+      Bolt  wins at  12.4%  87.6%
+
+    Who is ruled out
+      Nobody.
+
+    Who always beats whom
+      Nobody.
+
+    The acceptable weights have 2 corners
+      speed  quality  first there
+      90.4%  9.6%     Acme
+      12.4%  87.6%    Bolt
+
+    """
+  with_tool(() => {
+    expect run_command("--round", input: input) == CommandResult { stdout }
+  })
+}
+
+test "names each of two separate contradictions" with scenarios {
+  input = """
+    [scores]
+    agency, speed, cost, quality
+    Acme, 9, 5, 2
+    [agreed]
+    speed >= 30%
+    cost >= 20%
+    speed <= 20%
+    20% <= quality <= 10%
+    """
+  stdout = """
+    The preferences are contradictory, so nothing was ranked.
+
+    No weights that add up to 100% meet these lines together:
+      line 5:  speed >= 30%
+      line 7:  speed <= 20%
+
+    No weights that add up to 100% meet this line:
+      line 8:  20% <= quality <= 10%
+
+    """
+  with_tool(() => {
+    expect run_command("", input: input) == CommandResult { exit_code: 1, stdout }
+  })
+}
+
+test "a marker that makes good arithmetic is read as it's written" with scenarios {
+  input = "{acme_and_bolt}1 - speed >= 50%\n2. * speed >= 120%\n"
+  stdout = """
+    The preferences are contradictory, so nothing was ranked.
+
+    No weights that add up to 100% meet these lines together:
+      line 6:  1 - speed >= 50%
+      line 7:  2. * speed >= 120%
+
+    """
+  with_tool(() => {
+    expect run_command("", input: input) == CommandResult { exit_code: 1, stdout }
+  })
+}
+
+test "names a missing % before a bullet" with scenarios {
+  with_tool(() => {
+    expect run_command("", input: "{acme_and_bolt}- speed <= 40\n")
+      == refused("line 6: the weights add up to 1, so did you mean 40%?")
+  })
+}
+
+test "names an odd line break before a mistake on an earlier line" with scenarios {
+  input = acme_and_bolt.replace("9, 2", "9, n/a") + "speed >= 60%\u{2028}quality >= 10%\n"
+  with_tool(() => {
+    expect run_command("", input: input) == refused(
+      "line 6: U+2028 breaks this line in two, so put an ordinary line break in its place, "
+        + "since each row, scale, weight or preference needs its own line"
+    )
+  })
+}
