@@ -159,4 +159,31 @@ test "says what's wrong, and where" {
   expect problem_with("cost > speed").starts_with("use >= or <=")
 }
 
+test "which of a line's mistakes is named doesn't depend on where they are" {
+  // Each has one mistake, and they're in the order in which those are named.
+  sides = [
+    ("sped", "expected a number or a criterion"),
+    ("30% - 20%", "a number minus a number looks like a range"),
+    ("1-2 * cost", "a minus sign that touches two numbers"),
+    ("40", "the weights add up to 1"),
+    ("2 cost", "\"2\" is right before \"cost\""),
+  ]
+
+  first = each(0..sides.size)
+  var chain = ["speed"] + sides[first..].map(side => "{side.0}")
+  if each(false, true) { chain.reverse() }
+  expect problem_with(chain.join(" <= ")).starts_with(sides[first].1)
+}
+
+test "a bullet is named only before a number that's right before a criterion" {
+  expect problem_with("- 2 cost <= speed").contains("looks like a bullet")
+  expect not problem_with("- speed <= {each("sped", "30% - 20%", "1-2 * cost", "40")}")
+    .contains("bullet")
+}
+
+test "of two mistakes of one kind, the first is named" {
+  expect problem_with("20 <= cost <= 40").ends_with("did you mean 20%?")
+  expect problem_with("3 speed <= 2 cost").starts_with("\"3\" is right before \"speed\"")
+}
+
 test "no text makes it panic" (text: Text) { _ = problem_with(text) }

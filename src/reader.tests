@@ -146,6 +146,27 @@ test "names a mistake in the current weights" {
   expect mistake_in(top + "a = 60%\nb = 30%") == "6: the current weights add up to 90%, not 100%"
 }
 
+test "names a mistake in the layout first, and then goes by section, in any order of the file" {
+  // Each has one mistake, and they're in the order in which those are named.
+  parts = [
+    ("[notes]\n", "expected [scales], [scores], [agreed] or [current]"),
+    ("[scores]\nBolt, 1, n/a\n", "\"n/a\" isn't a number"),
+    ("[scales]\na = from the scores\n", "b has no scale, so give every criterion one, or none"),
+    ("[agreed]\na\n", "expected >=, <= or = at the end of the line"),
+    ("[current]\na = -1\n", "a weight can't be negative"),
+  ]
+
+  first = each(0..parts.size)
+  var sections = parts[first..].map(part => "{part.0}")
+  if each(false, true) { sections.reverse() }
+  expect mistake_in("[scores]\nx, a, b\nAcme, 1, 2\n{sections.join("")}").ends_with(parts[first].1)
+}
+
+test "of two mistakes in the layout, the earlier one is named" {
+  expect mistake_in("[notes]\n[scores]\nx\ry").starts_with("1: expected [scales]")
+  expect mistake_in("[scores]\nx\ry\n[notes]").starts_with("2: U+000D breaks")
+}
+
 test "a damaged file doesn't make it panic" (position: u16, new_byte: u8?) {
   var file = copy every_part.bytes
   at = Int(position) % file.size
@@ -469,6 +490,11 @@ test "a comment after the headings is still one, even above a row that doesn't f
   expect read("[scores]\nx, a, Avg # of days\nAcme, 1, 2").criterion_names() == ["a", "Avg"]
   expect read("[scores]\nx\ta\t# a note\nAcme\t1").criterion_names() == ["a"]
   expect mistake_in("[scores]\nx, a # a note\nAcme, 1, 2") == "3: expected a name and 1 score"
+}
+
+test "a # beside a space that isn't ASCII begins no comment, but no criterion may have one" {
+  expect read("[scores]\nx, a\nTeam #\u{a0}1, 2").options[0].name == "Team #\u{a0}1"
+  expect mistake_in("[scores]\nx, #\u{a0}of hires\nAcme, 2").contains("would begin a comment")
 }
 
 test "a preference about a criterion that was accepted is read in full" (
