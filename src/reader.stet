@@ -3,8 +3,9 @@ import big { Integer }
 import csv
 import unicode
 import ./fraction { Fraction }
-import ./heading { may_favor_low }
-import ./preference { name_key }
+import ./reader/names { name_key }
+import ./reader/preference
+import ./reader/remarks { may_favor_low }
 import ./scale { Ends, Numeral, Scale }
 import ./scorecard { Criterion, Direction, Option, Preference, Scorecard }
 import ./weights { Weights }
@@ -148,7 +149,7 @@ fn Line.columns(self, separator: csv.Separator) -> List<Column> {
 
   var columns = List<Column>(), taken = Set<Text>()
   for cell in cells[1..] {
-    (name, direction) = heading.split_remark(cell)
+    (name, direction) = remarks.split_remark(cell)
     @check_no_lone_hash(name)
     @reserve_name(name, edit taken)
     if direction is none and may_favor_low(name) {
@@ -168,7 +169,7 @@ fn Line.columns(self, separator: csv.Separator) -> List<Column> {
 
   // A # in the last heading, as in "Avg # of days (lower is better)", cuts off its remark.
   last = cells[cells.size - 1]
-  if heading.split_remark(last).1 is none and may_favor_low("{last} {@comment}") {
+  if remarks.split_remark(last).1 is none and may_favor_low("{last} {@comment}") {
     fail @mistake("\"{@comment}\" is a comment, so it can't say which scores are better")
   }
 

@@ -1,7 +1,7 @@
-import ./helpers { row_of, weights_of }
-import ./model
-import ./search
-import ./typed { Number, Typed }
+import ../helpers { row_of, weights_of }
+import ../model
+import ../search
+import ../typed { Number, Typed }
 
 const usual: List<Text> = ["speed", "cost", "quality"]
 

@@ -1,13 +1,11 @@
 // Reads a preference, such as "quality >= 2 * speed" or "10% <= cost <= 40%".
 import scan
 import unicode
-import ./fraction { Fraction }
-import ./weights { Row }
+import ../fraction { Fraction }
+import ../weights { Row }
+import ./names { name_key }
 
 pub data Unreadable { message: Text }
-
-// Two names are the same if they differ only in case or in spacing.
-pub fn name_key(name: Str) -> Text { unicode.words(unicode.name_key(name)).join(" ") }
 
 type Comparison = at_least | at_most | equal
 

@@ -1,7 +1,7 @@
 // Reads what a heading says about which scores are better.
 import unicode
-import ./preference { name_key }
-import ./scorecard { Direction }
+import ../scorecard { Direction }
+import ./names { name_key }
 
 // Takes "(lower is better)" or "(higher is better)" off the end of a heading.
 pub fn split_remark(heading: Str) -> (Str, Direction?) {
