@@ -3,19 +3,13 @@ import big { Integer }
 import csv
 import unicode
 import ./fraction { Fraction }
+import ./reader/line { Line, Mistake }
 import ./reader/names { name_key }
 import ./reader/preference
 import ./reader/remarks { may_favor_low }
 import ./scale { Ends, Numeral, Scale }
 import ./scorecard { Criterion, Direction, Option, Preference, Scorecard }
 import ./weights { Weights }
-
-// `line` is none if no one line is at fault.
-pub data Mistake { line: Int?, message: Text }
-
-data Line { number: Int, text: Str, comment: Str }
-
-fn Line.mistake(self, message: Str) -> Mistake { Mistake { line: @number, message } }
 
 type Section = scales | scores | agreed | current
 
@@ -69,62 +63,44 @@ fn lines_of(file: Str, wanted: Section) -> List<Line> {
   lines
 }
 
-fn Line.cells(self, separator: csv.Separator) -> List<Text> {
-  strict = csv.repair(@text.trim_end(), separator, csv.Leniency { trim_around_quotes: true })
-  rows = csv.rows(strict, separator) catch e { fail @mistake("{e.kind.message()}") }
-  [cells] = rows else fail @mistake("expected one row of the table")
-  cells.map(cell => copy unicode.trim(cell))
-}
-
-// Tabs separate the headings unless they're only padding around commas.
-fn Line.separator(self) -> csv.Separator {
-  if not @text.has('\t') { return ',' }
-  between_commas = @cells(',') catch _ { return '\t' }
-  if between_commas.size < 2 or between_commas.any(cell => cell.has('\t')) { '\t' } else { ',' }
-}
-
-fn Line.read_number(self, text: Str) -> Fraction {
-  fraction.parse(text) else fail @mistake("\"{text}\" isn't a number")
-}
-
 // Checks a new option's or criterion's name, and adds it to those that are taken.
-fn Line.reserve_name(self, name: Str, edit taken: Set<Text>) {
-  if name.is_empty() { fail @mistake("a name is missing") }
+fn reserve_name(line: Line, name: Str, edit taken: Set<Text>) {
+  if name.is_empty() { fail line.mistake("a name is missing") }
   if name.char_list().any(char => char.is_unsafe_to_print()) {
-    fail @mistake("\"{name}\" has a control character in it")
+    fail line.mistake("\"{name}\" has a control character in it")
   }
 
-  if not taken.add(name_key(name)) { fail @mistake("\"{name}\" is there twice") }
+  if not taken.add(name_key(name)) { fail line.mistake("\"{name}\" is there twice") }
 }
 
 // A preference about such a criterion would be taken for a comment.
-fn Line.check_no_lone_hash(self, name: Str) {
+fn check_no_lone_hash(header: Line, name: Str) {
   words = unicode.words(name)
   if words.has("#") {
-    fail @mistake(
+    fail header.mistake(
       "the # in \"{words.join(" ")}\" would begin a comment, so use a name such as \"No. of hires\""
     )
   }
 }
 
 // Whether these headings have a name for each score in the row.
-fn Line.fits(self, row: Line) -> Bool {
-  separator = @separator()
-  (headings, cells) = (@cells(separator), row.cells(separator)) catch _ { return false }
+fn fits(header: Line, row: Line) -> Bool {
+  separator = header.separator()
+  (headings, cells) = (header.cells(separator), row.cells(separator)) catch _ { return false }
   headings.size == cells.size and not headings[headings.size - 1].is_empty()
 }
 
 // If the headings only fit the row with some of their comment, its # was meant as part of a name.
-fn Line.check_no_name_cut_off(self, row: Line) {
-  if @fits(row) { return }
-  var text = copy @text, comment = @comment
+fn check_no_name_cut_off(header: Line, row: Line) {
+  if fits(header, row) { return }
+  var text = copy header.text, comment = header.comment
   while comment.strip_prefix("#") is some(after_hash) {
     (more, rest) = split_comment(after_hash)
     text.add("#{more}")
     comment = rest
-    longer = Line { number: @number, text, comment }
-    if longer.fits(row) {
-      for cell in longer.cells(longer.separator())[1..] { @check_no_lone_hash(cell) }
+    longer = Line { number: header.number, text, comment }
+    if fits(longer, row) {
+      for cell in longer.cells(longer.separator())[1..] { check_no_lone_hash(header, cell) }
       return
     }
   }
@@ -135,25 +111,27 @@ data Column { name: Text, remark: Direction? }
 
 fn Column.direction(self) -> Direction { @remark else :higher }
 
-fn Line.columns(self, separator: csv.Separator) -> List<Column> {
-  cells = @cells(separator)
+fn read_columns(header: Line, separator: csv.Separator) -> List<Column> {
+  cells = header.cells(separator)
   if cells.size < 2 {
-    fail @mistake("expected headings, such as \"agency, speed, cost\"")
+    fail header.mistake("expected headings, such as \"agency, speed, cost\"")
   }
 
   // Words about direction are refused wherever they'd be ignored, since the scores would silently
   // count the wrong way.
   if may_favor_low(cells[0]) {
-    fail @mistake("\"{cells[0]}\" is over the names, so say which is better on each criterion")
+    fail header.mistake(
+      "\"{cells[0]}\" is over the names, so say which is better on each criterion"
+    )
   }
 
   var columns = List<Column>(), taken = Set<Text>()
   for cell in cells[1..] {
     (name, direction) = remarks.split_remark(cell)
-    @check_no_lone_hash(name)
-    @reserve_name(name, edit taken)
+    check_no_lone_hash(header, name)
+    reserve_name(header, name, edit taken)
     if direction is none and may_favor_low(name) {
-      fail @mistake(
+      fail header.mistake(
         "if lower is better, end \"{name}\" with exactly \"(lower is better)\", "
           + "and if not, with \"(higher is better)\""
       )
@@ -161,7 +139,7 @@ fn Line.columns(self, separator: csv.Separator) -> List<Column> {
 
     // A preference couldn't tell such a name from a number.
     if not name.char_list().any(unicode.is_letter) {
-      fail @mistake("expected the name of a criterion, not \"{name}\"")
+      fail header.mistake("expected the name of a criterion, not \"{name}\"")
     }
 
     columns.push(Column { name, remark: direction })
@@ -169,8 +147,10 @@ fn Line.columns(self, separator: csv.Separator) -> List<Column> {
 
   // A # in the last heading, as in "Avg # of days (lower is better)", cuts off its remark.
   last = cells[cells.size - 1]
-  if remarks.split_remark(last).1 is none and may_favor_low("{last} {@comment}") {
-    fail @mistake("\"{@comment}\" is a comment, so it can't say which scores are better")
+  if remarks.split_remark(last).1 is none and may_favor_low("{last} {header.comment}") {
+    fail header.mistake(
+      "\"{header.comment}\" is a comment, so it can't say which scores are better"
+    )
   }
 
   columns
@@ -178,9 +158,9 @@ fn Line.columns(self, separator: csv.Separator) -> List<Column> {
 
 // A forgotten % would make a score a hundred times too large. `first` is the column's first score
 // that isn't zero, as it was typed.
-fn Line.check_percent_sign(self, criterion: Str, first: Str, score: Str) {
+fn check_percent_sign(line: Line, criterion: Str, first: Str, score: Str) {
   if score.ends_with("%") != first.ends_with("%") {
-    fail @mistake(
+    fail line.mistake(
       "\"{criterion}\" has both {first} and {score}, so give all of its scores a %, or none"
     )
   }
@@ -242,9 +222,9 @@ fn tabulate(criteria: [Criterion], entries: [Entry]) -> Table {
 
 fn read_scores(lines: [Line]) -> (List<Column>, List<Entry>) {
   header = lines.first() else fail Mistake { line: none, message: "there are no [scores]" }
-  if lines.get(1) is some(row) { header.check_no_name_cut_off(row) }
+  if lines.get(1) is some(row) { check_no_name_cut_off(header, row) }
   separator = header.separator()
-  columns = header.columns(separator)
+  columns = read_columns(header, separator)
   if lines.size == 1 {
     fail header.mistake("there are no options under these headings")
   }
@@ -262,13 +242,13 @@ fn read_scores(lines: [Line]) -> (List<Column>, List<Entry>) {
       fail line.mistake("expected a name and {columns.size.with_noun("score", "scores")}")
     }
 
-    line.reserve_name(cells[0], edit taken)
+    reserve_name(line, cells[0], edit taken)
     var scores = List<Numeral>()
     for at, column in columns {
       cell = cells[at + 1]
       score = line.read_number(cell)
       if score.sign() != 0 {
-        line.check_percent_sign(column.name, first_nonzero.get_or_insert(at, cell), cell)
+        check_percent_sign(line, column.name, first_nonzero.get_or_insert(at, cell), cell)
       }
 
       scores.push(Numeral { value: score, text: cell })
@@ -280,45 +260,47 @@ fn read_scores(lines: [Line]) -> (List<Column>, List<Entry>) {
   (columns, entries)
 }
 
-fn Line.find_criterion(self, name: Str, criteria: [Text]) -> Size {
+fn find_criterion(line: Line, name: Str, criteria: [Text]) -> Size {
   criteria.find_where(each => name_key(each) == name_key(name))
-    else fail @mistake("\"{unicode.trim(name)}\" isn't a criterion ({criteria.join(", ")})")
+    else fail line.mistake("\"{unicode.trim(name)}\" isn't a criterion ({criteria.join(", ")})")
 }
 
 // It quotes the whole line, which names the criterion even if the = is missing.
-fn Line.not_a_scale(self) -> Mistake {
-  @mistake(
-    "\"{unicode.trim(@text)}\" isn't a scale, so write it in the form "
+fn not_a_scale(line: Line) -> Mistake {
+  line.mistake(
+    "\"{unicode.trim(line.text)}\" isn't a scale, so write it in the form "
       + "\"NAME = worst 0, best 10\" or \"NAME = from the scores\""
   )
 }
 
 // Reads the number in the part that begins with this word.
-fn Line.read_end(self, criterion: Str, parts: [Str], word: Str) -> Numeral {
-  part = parts.first_where(each => name_key(each).starts_with("{word} ")) else fail @not_a_scale()
-  [_, text] = unicode.words(part) else fail @not_a_scale()
+fn read_end(line: Line, criterion: Str, parts: [Str], word: Str) -> Numeral {
+  part =
+    parts.first_where(each => name_key(each).starts_with("{word} ")) else fail not_a_scale(line)
+  [_, text] = unicode.words(part) else fail not_a_scale(line)
   value = fraction.parse(text)
-    else fail @mistake("\"{text}\" isn't a number, in the scale for \"{criterion}\"")
+    else fail line.mistake("\"{text}\" isn't a number, in the scale for \"{criterion}\"")
   Numeral { value, text }
 }
 
 // Reads "worst 0, best 10", in either order.
-fn Line.read_ends(self, criterion: Str, text: Str) -> Ends {
+fn read_ends(line: Line, criterion: Str, text: Str) -> Ends {
   parts = text.split(',').list()
-  if parts.size != 2 { fail @not_a_scale() }
-  (worst, best) = (@read_end(criterion, parts, "worst"), @read_end(criterion, parts, "best"))
+  if parts.size != 2 { fail not_a_scale(line) }
+  (worst, best) =
+    (read_end(line, criterion, parts, "worst"), read_end(line, criterion, parts, "best"))
   if worst.value.compare(best.value) == 0 {
-    fail @mistake("the worst and the best of \"{criterion}\" are equal")
+    fail line.mistake("the worst and the best of \"{criterion}\" are equal")
   }
 
   Ends { worst, best }
 }
 
-fn Line.check_percent_signs(self, criterion: Str, ends: Ends, scores: [Numeral]) {
+fn check_percent_signs(line: Line, criterion: Str, ends: Ends, scores: [Numeral]) {
   nonzero = ([ends.worst, ends.best] + scores).filter(each => each.value.sign() != 0)
   for each in nonzero {
     if each.text.ends_with("%") != nonzero[0].text.ends_with("%") {
-      fail @mistake(
+      fail line.mistake(
         "\"{criterion}\" has both {nonzero[0].text} and {each.text}, "
           + "so give all of its scores and ends a %, or none"
       )
@@ -327,7 +309,7 @@ fn Line.check_percent_signs(self, criterion: Str, ends: Ends, scores: [Numeral])
 }
 
 // `text` is what follows the = on the column's line.
-fn Line.read_scale(self, text: Str, column: Column, scores: [Numeral]) -> Criterion {
+fn read_scale(line: Line, text: Str, column: Column, scores: [Numeral]) -> Criterion {
   name = column.name
   if name_key(text) == "from the scores" {
     direction = column.direction()
@@ -335,10 +317,10 @@ fn Line.read_scale(self, text: Str, column: Column, scores: [Numeral]) -> Criter
   }
 
   // A forgotten % can also turn the ends around, so it's named first.
-  ends = @read_ends(name, text)
-  @check_percent_signs(name, ends, scores)
+  ends = read_ends(line, name, text)
+  check_percent_signs(line, name, ends, scores)
   if column.remark is some(remark) and remark != ends.direction() {
-    fail @mistake(
+    fail line.mistake(
       "the heading of \"{name}\" says that {remark.name} is better, "
         + "but its worst is {ends.worst.text} and its best is {ends.best.text}"
     )
@@ -356,10 +338,10 @@ fn read_criteria(lines: [Line], columns: [Column], entries: [Entry]) -> List<Cri
   names = columns.map(column => column.name)
   var scaled = Map<Size, Criterion>()
   for line in lines {
-    (name, some(text)) = line.text.cut_last('=') else fail line.not_a_scale()
-    at = line.find_criterion(name, names)
+    (name, some(text)) = line.text.cut_last('=') else fail not_a_scale(line)
+    at = find_criterion(line, name, names)
     if scaled.has(at) { fail line.mistake("{names[at]} already has a scale") }
-    scaled[at] = line.read_scale(text, columns[at], entries.map(entry => entry.scores[at]))
+    scaled[at] = read_scale(line, text, columns[at], entries.map(entry => entry.scores[at]))
   }
 
   var criteria = List<Criterion>()
@@ -373,9 +355,9 @@ fn read_criteria(lines: [Line], columns: [Column], entries: [Entry]) -> List<Cri
   criteria
 }
 
-fn Line.preference(self, criteria: [Text]) -> Preference {
-  rows = preference.parse(@text, criteria) catch e { fail @mistake(e.message) }
-  Preference { line: @number, text: unicode.words(@text).join(" "), rows }
+fn read_preference(line: Line, criteria: [Text]) -> Preference {
+  rows = preference.parse(line.text, criteria) catch e { fail line.mistake(e.message) }
+  Preference { line: line.number, text: unicode.words(line.text).join(" "), rows }
 }
 
 fn read_current(lines: [Line], criteria: [Text]) -> Weights? {
@@ -384,7 +366,7 @@ fn read_current(lines: [Line], criteria: [Text]) -> Weights? {
   for line in lines {
     (name, some(value)) = line.text.cut_last('=')
       else fail line.mistake("expected a weight, such as \"{criteria[0]} = 20%\"")
-    criterion = line.find_criterion(name, criteria)
+    criterion = find_criterion(line, name, criteria)
     if given.has(criterion) {
       fail line.mistake("{criteria[criterion]} already has a weight")
     }
@@ -415,7 +397,7 @@ pub fn read(file: Str) -> Scorecard {
   Table { criteria, options, denominator } =
     tabulate(read_criteria(lines_of(file, :scales), columns, entries), entries)
   names = criteria.map(criterion => criterion.name)
-  preferences = lines_of(file, :agreed).map(line => line.preference(names))
+  preferences = lines_of(file, :agreed).map(line => read_preference(line, names))
   current = read_current(lines_of(file, :current), names)
   Scorecard { criteria, options, denominator, preferences, current }
 }
