@@ -3,6 +3,7 @@ import big { Integer }
 import csv
 import unicode
 import ./fraction { Fraction }
+import ./reader/hashes
 import ./reader/line { Line, Mistake }
 import ./reader/names { name_key }
 import ./reader/preference
@@ -12,19 +13,6 @@ import ./scorecard { Criterion, Direction, Option, Preference, Scorecard }
 import ./weights { Weights }
 
 type Section = scales | scores | agreed | current
-
-// A # only begins a comment if it stands alone, since names such as "#1 Staffing" have one too.
-fn split_comment(line: Str) -> (Str, Str) {
-  for at, byte in line.bytes {
-    if byte == '#'
-        and (at == 0 or line[at - 1].is_space())
-        and (at + 1 == line.size or line[at + 1].is_space()) {
-      return (line[..at], line[at..])
-    }
-  }
-
-  (line, "")
-}
 
 // Some editors show these as the end of a line, so a comment could hide what looks like the next
 // one.
@@ -45,7 +33,7 @@ fn lines_of(file: Str, wanted: Section) -> List<Line> {
   var lines = List<Line>(), section: Section? = none
   for index, whole_line in file.trim_prefix("\u{feff}").lines() {
     check_no_break_inside(whole_line, index + 1)
-    (content, comment) = split_comment(whole_line)
+    (content, comment) = hashes.split_comment(whole_line)
     line = Line { number: index + 1, text: content, comment }
     text = unicode.trim(line.text)
     if text.is_empty() { continue }
@@ -73,39 +61,6 @@ fn reserve_name(line: Line, name: Str, edit taken: Set<Text>) {
   if not taken.add(name_key(name)) { fail line.mistake("\"{name}\" is there twice") }
 }
 
-// A preference about such a criterion would be taken for a comment.
-fn check_no_lone_hash(header: Line, name: Str) {
-  words = unicode.words(name)
-  if words.has("#") {
-    fail header.mistake(
-      "the # in \"{words.join(" ")}\" would begin a comment, so use a name such as \"No. of hires\""
-    )
-  }
-}
-
-// Whether these headings have a name for each score in the row.
-fn fits(header: Line, row: Line) -> Bool {
-  separator = header.separator()
-  (headings, cells) = (header.cells(separator), row.cells(separator)) catch _ { return false }
-  headings.size == cells.size and not headings[headings.size - 1].is_empty()
-}
-
-// If the headings only fit the row with some of their comment, its # was meant as part of a name.
-fn check_no_name_cut_off(header: Line, row: Line) {
-  if fits(header, row) { return }
-  var text = copy header.text, comment = header.comment
-  while comment.strip_prefix("#") is some(after_hash) {
-    (more, rest) = split_comment(after_hash)
-    text.add("#{more}")
-    comment = rest
-    longer = Line { number: header.number, text, comment }
-    if fits(longer, row) {
-      for cell in longer.cells(longer.separator())[1..] { check_no_lone_hash(header, cell) }
-      return
-    }
-  }
-}
-
 // `remark` is the direction that the heading gives, if it gives one.
 data Column { name: Text, remark: Direction? }
 
@@ -128,7 +83,7 @@ fn read_columns(header: Line, separator: csv.Separator) -> List<Column> {
   var columns = List<Column>(), taken = Set<Text>()
   for cell in cells[1..] {
     (name, direction) = remarks.split_remark(cell)
-    check_no_lone_hash(header, name)
+    hashes.check_no_lone_hash(header, name)
     reserve_name(header, name, edit taken)
     if direction is none and may_favor_low(name) {
       fail header.mistake(
@@ -145,14 +100,7 @@ fn read_columns(header: Line, separator: csv.Separator) -> List<Column> {
     columns.push(Column { name, remark: direction })
   }
 
-  // A # in the last heading, as in "Avg # of days (lower is better)", cuts off its remark.
-  last = cells[cells.size - 1]
-  if remarks.split_remark(last).1 is none and may_favor_low("{last} {header.comment}") {
-    fail header.mistake(
-      "\"{header.comment}\" is a comment, so it can't say which scores are better"
-    )
-  }
-
+  hashes.check_no_remark_cut_off(header, cells[cells.size - 1])
   columns
 }
 
@@ -222,7 +170,7 @@ fn tabulate(criteria: [Criterion], entries: [Entry]) -> Table {
 
 fn read_scores(lines: [Line]) -> (List<Column>, List<Entry>) {
   header = lines.first() else fail Mistake { line: none, message: "there are no [scores]" }
-  if lines.get(1) is some(row) { check_no_name_cut_off(header, row) }
+  if lines.get(1) is some(row) { hashes.check_no_name_cut_off(header, row) }
   separator = header.separator()
   columns = read_columns(header, separator)
   if lines.size == 1 {
@@ -232,11 +180,7 @@ fn read_scores(lines: [Line]) -> (List<Column>, List<Entry>) {
   var entries = List<Entry>(), taken = Set<Text>()
   var first_nonzero = Map<Size, Text>()  // By column.
   for line in lines[1..] {
-    // This may be a row that was commented out, or a name such as "#1 Staffing".
-    if unicode.trim(line.text).starts_with("#") {
-      fail line.mistake("put a space after the # for a comment, or put the name in quotes")
-    }
-
+    hashes.check_no_hash_in_front(line)
     cells = line.cells(separator)
     if cells.size != columns.size + 1 {
       fail line.mistake("expected a name and {columns.size.with_noun("score", "scores")}")
