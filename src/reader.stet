@@ -4,6 +4,7 @@ import csv
 import unicode
 import ./fraction { Fraction }
 import ./reader/hashes
+import ./reader/layout { split_sections }
 import ./reader/line { Line, Mistake }
 import ./reader/names { name_key }
 import ./reader/preference
@@ -11,45 +12,6 @@ import ./reader/remarks { may_favor_low }
 import ./scale { Ends, Numeral, Scale }
 import ./scorecard { Criterion, Direction, Option, Preference, Scorecard }
 import ./weights { Weights }
-
-type Section = scales | scores | agreed | current
-
-// Some editors show these as the end of a line, so a comment could hide what looks like the next
-// one.
-fn check_no_break_inside(whole_line: Str, number: Int) {
-  for char in unicode.trim(whole_line).chars {
-    if char is '\r' | '\u{b}' | '\u{c}' | '\u{85}' | '\u{2028}' | '\u{2029}' {
-      fail Mistake {
-        line: number,
-        message: "U+{Int(char).hex(4).upper_ascii()} breaks this line in two, so put an ordinary "
-          + "line break in its place, since each row, scale, weight or preference needs its own line",
-      }
-    }
-  }
-}
-
-// Returns the lines under one heading, without comments or blank lines.
-fn lines_of(file: Str, wanted: Section) -> List<Line> {
-  var lines = List<Line>(), section: Section? = none
-  for index, whole_line in file.trim_prefix("\u{feff}").lines() {
-    check_no_break_inside(whole_line, index + 1)
-    (content, comment) = hashes.split_comment(whole_line)
-    line = Line { number: index + 1, text: content, comment }
-    text = unicode.trim(line.text)
-    if text.is_empty() { continue }
-    if text.starts_with("[") and text.ends_with("]") {
-      section = Section.from_name(name_key(text.trim_prefix("[").trim_suffix("]")))
-    } else if section == wanted {
-      lines.push(line)
-    }
-
-    if section is none {
-      fail line.mistake("expected [scales], [scores], [agreed] or [current]")
-    }
-  }
-
-  lines
-}
 
 // Checks a new option's or criterion's name, and adds it to those that are taken.
 fn reserve_name(line: Line, name: Str, edit taken: Set<Text>) {
@@ -336,12 +298,15 @@ fn read_current(lines: [Line], criteria: [Text]) -> Weights? {
   weights
 }
 
+// Fails at the first mistake that these steps find. So one in the layout is named before any in
+// [scores], and then come [scales], [agreed] and [current], whatever their order in the file.
 pub fn read(file: Str) -> Scorecard {
-  (columns, entries) = read_scores(lines_of(file, :scores))
+  sections = split_sections(file)
+  (columns, entries) = read_scores(sections.scores)
   Table { criteria, options, denominator } =
-    tabulate(read_criteria(lines_of(file, :scales), columns, entries), entries)
+    tabulate(read_criteria(sections.scales, columns, entries), entries)
   names = criteria.map(criterion => criterion.name)
-  preferences = lines_of(file, :agreed).map(line => read_preference(line, names))
-  current = read_current(lines_of(file, :current), names)
+  preferences = sections.agreed.map(line => read_preference(line, names))
+  current = read_current(sections.current, names)
   Scorecard { criteria, options, denominator, preferences, current }
 }
