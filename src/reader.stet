@@ -7,6 +7,7 @@ import ./reader/hashes
 import ./reader/layout { split_sections }
 import ./reader/line { Line, Mistake }
 import ./reader/names { name_key }
+import ./reader/percent_signs { PercentSigns }
 import ./reader/preference
 import ./reader/remarks { may_favor_low }
 import ./scale { Ends, Numeral, Scale }
@@ -64,16 +65,6 @@ fn read_columns(header: Line, separator: csv.Separator) -> List<Column> {
 
   hashes.check_no_remark_cut_off(header, cells[cells.size - 1])
   columns
-}
-
-// A forgotten % would make a score a hundred times too large. `first` is the column's first score
-// that isn't zero, as it was typed.
-fn check_percent_sign(line: Line, criterion: Str, first: Str, score: Str) {
-  if score.ends_with("%") != first.ends_with("%") {
-    fail line.mistake(
-      "\"{criterion}\" has both {first} and {score}, so give all of its scores a %, or none"
-    )
-  }
 }
 
 data Table { criteria: List<Criterion>, options: List<Option>, denominator: Integer }
@@ -140,7 +131,7 @@ fn read_scores(lines: [Line]) -> (List<Column>, List<Entry>) {
   }
 
   var entries = List<Entry>(), taken = Set<Text>()
-  var first_nonzero = Map<Size, Text>()  // By column.
+  var percent_signs = columns.map(column => PercentSigns(column.name, "scores"))
   for line in lines[1..] {
     hashes.check_no_hash_in_front(line)
     cells = line.cells(separator)
@@ -150,14 +141,10 @@ fn read_scores(lines: [Line]) -> (List<Column>, List<Entry>) {
 
     reserve_name(line, cells[0], edit taken)
     var scores = List<Numeral>()
-    for at, column in columns {
-      cell = cells[at + 1]
+    for at, cell in cells[1..] {
       score = line.read_number(cell)
-      if score.sign() != 0 {
-        check_percent_sign(line, column.name, first_nonzero.get_or_insert(at, cell), cell)
-      }
-
-      scores.push(Numeral { value: score, text: cell })
+      percent_signs[at].check(line, score)
+      scores.push(score)
     }
 
     entries.push(Entry { name: cells[0], scores })
@@ -202,18 +189,6 @@ fn read_ends(line: Line, criterion: Str, text: Str) -> Ends {
   Ends { worst, best }
 }
 
-fn check_percent_signs(line: Line, criterion: Str, ends: Ends, scores: [Numeral]) {
-  nonzero = ([ends.worst, ends.best] + scores).filter(each => each.value.sign() != 0)
-  for each in nonzero {
-    if each.text.ends_with("%") != nonzero[0].text.ends_with("%") {
-      fail line.mistake(
-        "\"{criterion}\" has both {nonzero[0].text} and {each.text}, "
-          + "so give all of its scores and ends a %, or none"
-      )
-    }
-  }
-}
-
 // `text` is what follows the = on the column's line.
 fn read_scale(line: Line, text: Str, column: Column, scores: [Numeral]) -> Criterion {
   name = column.name
@@ -222,9 +197,12 @@ fn read_scale(line: Line, text: Str, column: Column, scores: [Numeral]) -> Crite
     return Criterion { name, direction, scale: scale.from_scores(scores, direction) }
   }
 
-  // A forgotten % can also turn the ends around, so it's named first.
   ends = read_ends(line, name, text)
-  check_percent_signs(line, name, ends, scores)
+
+  // A forgotten % can also turn the ends around, so it's named first.
+  var percent_signs = PercentSigns(name, "scores and ends")
+  for number in [ends.worst, ends.best] + scores { percent_signs.check(line, number) }
+
   if column.remark is some(remark) and remark != ends.direction() {
     fail line.mistake(
       "the heading of \"{name}\" says that {remark.name} is better, "
@@ -277,7 +255,7 @@ fn read_current(lines: [Line], criteria: [Text]) -> Weights? {
       fail line.mistake("{criteria[criterion]} already has a weight")
     }
 
-    weight = line.read_number(unicode.trim(value))
+    weight = line.read_number(unicode.trim(value)).value
     if weight.sign() < 0 { fail line.mistake("a weight can't be negative") }
     given[criterion] = weight
     sum = sum.add(weight)

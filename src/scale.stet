@@ -7,6 +7,8 @@ import ./scorecard { Direction }
 // A number, and how it was typed.
 pub data Numeral { value: Fraction, text: Text }
 
+pub fn Numeral.has_percent_sign(self) -> Bool { @text.ends_with("%") }
+
 pub data Ends { worst: Numeral, best: Numeral } where worst.value.compare(best.value) != 0
 
 pub type Scale =

@@ -1,7 +1,8 @@
 // One line of a scorecard file, and the mistakes that are found in one.
 import csv
 import unicode
-import ../fraction { Fraction }
+import ../fraction
+import ../scale { Numeral }
 
 // `line` is none if no one line is at fault.
 pub data Mistake { line: Int?, message: Text }
@@ -25,6 +26,7 @@ pub fn Line.separator(self) -> csv.Separator {
   if between_commas.size < 2 or between_commas.any(cell => cell.has('\t')) { '\t' } else { ',' }
 }
 
-pub fn Line.read_number(self, text: Str) -> Fraction {
-  fraction.parse(text) else fail @mistake("\"{text}\" isn't a number")
+pub fn Line.read_number(self, text: Str) -> Numeral {
+  value = fraction.parse(text) else fail @mistake("\"{text}\" isn't a number")
+  Numeral { value, text }
 }
