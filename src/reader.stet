@@ -7,6 +7,7 @@ import ./reader/hashes
 import ./reader/layout { split_sections }
 import ./reader/line { Line, Mistake }
 import ./reader/names { name_key }
+import ./reader/per_criterion { Wording, read_per_criterion }
 import ./reader/percent_signs { PercentSigns }
 import ./reader/preference
 import ./reader/remarks { may_favor_low }
@@ -153,11 +154,6 @@ fn read_scores(lines: [Line]) -> (List<Column>, List<Entry>) {
   (columns, entries)
 }
 
-fn find_criterion(line: Line, name: Str, criteria: [Text]) -> Size {
-  criteria.find_where(each => name_key(each) == name_key(name))
-    else fail line.mistake("\"{unicode.trim(name)}\" isn't a criterion ({criteria.join(", ")})")
-}
-
 // It quotes the whole line, which names the criterion even if the = is missing.
 fn not_a_scale(line: Line) -> Mistake {
   line.mistake(
@@ -213,30 +209,21 @@ fn read_scale(line: Line, text: Str, column: Column, scores: [Numeral]) -> Crite
   Criterion { name, direction: ends.direction(), scale: Scale.given(ends) }
 }
 
+// Gives each column its scale. If [scales] has no lines, none of them has one.
 fn read_criteria(lines: [Line], columns: [Column], entries: [Entry]) -> List<Criterion> {
-  last = lines.last() else return columns.map(column => Criterion {
-    name: column.name,
-    direction: column.direction(),
-  })
+  if lines.is_empty() {
+    return columns.map(column => Criterion { name: column.name, direction: column.direction() })
+  }
 
   names = columns.map(column => column.name)
-  var scaled = Map<Size, Criterion>()
-  for line in lines {
-    (name, some(text)) = line.text.cut_last('=') else fail not_a_scale(line)
-    at = find_criterion(line, name, names)
-    if scaled.has(at) { fail line.mistake("{names[at]} already has a scale") }
-    scaled[at] = read_scale(line, text, columns[at], entries.map(entry => entry.scores[at]))
+  wording = Wording {
+    if_repeated: "already has a scale",
+    if_missing: "has no scale, so give every criterion one, or none",
   }
 
-  var criteria = List<Criterion>()
-  for at, name in names {
-    criteria.push(
-      scaled.get(at)
-        else fail last.mistake("{name} has no scale, so give every criterion one, or none")
-    )
-  }
-
-  criteria
+  read_per_criterion(lines, names, wording, not_a_scale, (line, at, text) => {
+    read_scale(line, text, columns[at], entries.map(entry => entry.scores[at]))
+  })
 }
 
 fn read_preference(line: Line, criteria: [Text]) -> Preference {
@@ -244,34 +231,30 @@ fn read_preference(line: Line, criteria: [Text]) -> Preference {
   Preference { line: line.number, text: unicode.words(line.text).join(" "), rows }
 }
 
+fn read_weight(line: Line, text: Str) -> Numeral {
+  weight = line.read_number(unicode.trim(text))
+  if weight.value.sign() < 0 { fail line.mistake("a weight can't be negative") }
+  weight
+}
+
+// Returns none if the section has no lines.
 fn read_current(lines: [Line], criteria: [Text]) -> Weights? {
   last = try lines.last()
-  var given = Map<Size, Fraction>(), sum = Fraction.whole(0), has_percentage = false
-  for line in lines {
-    (name, some(value)) = line.text.cut_last('=')
-      else fail line.mistake("expected a weight, such as \"{criteria[0]} = 20%\"")
-    criterion = find_criterion(line, name, criteria)
-    if given.has(criterion) {
-      fail line.mistake("{criteria[criterion]} already has a weight")
-    }
+  given = read_per_criterion(
+    lines,
+    criteria,
+    Wording { if_repeated: "already has a weight", if_missing: "has no current weight" },
+    line => line.mistake("expected a weight, such as \"{criteria[0]} = 20%\""),
+    (line, _, text) => read_weight(line, text),
+  )
 
-    weight = line.read_number(unicode.trim(value)).value
-    if weight.sign() < 0 { fail line.mistake("a weight can't be negative") }
-    given[criterion] = weight
-    sum = sum.add(weight)
-    if value.has('%') { has_percentage = true }
-  }
-
-  var shares = List<Fraction>()
-  for criterion, name in criteria {
-    shares.push(given.get(criterion) else fail last.mistake("{name} has no current weight"))
-  }
-
-  if has_percentage and sum != Fraction.whole(1) {
+  var sum = Fraction.whole(0)
+  for weight in given { sum = sum.add(weight.value) }
+  if given.any(weight => weight.has_percent_sign()) and sum != Fraction.whole(1) {
     fail last.mistake("the current weights add up to {sum.as_share()}, not 100%")
   }
 
-  weights = Weights.from_parts(fraction.in_proportion(shares))
+  weights = Weights.from_parts(fraction.in_proportion(given.map(weight => weight.value)))
     else fail last.mistake("the current weights are all zero")
   weights
 }
