@@ -1,158 +1,18 @@
 // Reads a scorecard file, whose format README.md describes.
-import big { Integer }
-import csv
 import unicode
 import ./fraction { Fraction }
-import ./reader/hashes
+import ./reader/headings { Column }
 import ./reader/layout { split_sections }
 import ./reader/line { Line, Mistake }
 import ./reader/names { name_key }
 import ./reader/per_criterion { Wording, read_per_criterion }
 import ./reader/percent_signs { PercentSigns }
 import ./reader/preference
-import ./reader/remarks { may_favor_low }
+import ./reader/scores { read_scores }
+import ./reader/tabulation { Entry, Table, tabulate }
 import ./scale { Ends, Numeral, Scale }
-import ./scorecard { Criterion, Direction, Option, Preference, Scorecard }
+import ./scorecard { Criterion, Preference, Scorecard }
 import ./weights { Weights }
-
-// Checks a new option's or criterion's name, and adds it to those that are taken.
-fn reserve_name(line: Line, name: Str, edit taken: Set<Text>) {
-  if name.is_empty() { fail line.mistake("a name is missing") }
-  if name.char_list().any(char => char.is_unsafe_to_print()) {
-    fail line.mistake("\"{name}\" has a control character in it")
-  }
-
-  if not taken.add(name_key(name)) { fail line.mistake("\"{name}\" is there twice") }
-}
-
-// `remark` is the direction that the heading gives, if it gives one.
-data Column { name: Text, remark: Direction? }
-
-fn Column.direction(self) -> Direction { @remark else :higher }
-
-fn read_columns(header: Line, separator: csv.Separator) -> List<Column> {
-  cells = header.cells(separator)
-  if cells.size < 2 {
-    fail header.mistake("expected headings, such as \"agency, speed, cost\"")
-  }
-
-  // Words about direction are refused wherever they'd be ignored, since the scores would silently
-  // count the wrong way.
-  if may_favor_low(cells[0]) {
-    fail header.mistake(
-      "\"{cells[0]}\" is over the names, so say which is better on each criterion"
-    )
-  }
-
-  var columns = List<Column>(), taken = Set<Text>()
-  for cell in cells[1..] {
-    (name, direction) = remarks.split_remark(cell)
-    hashes.check_no_lone_hash(header, name)
-    reserve_name(header, name, edit taken)
-    if direction is none and may_favor_low(name) {
-      fail header.mistake(
-        "if lower is better, end \"{name}\" with exactly \"(lower is better)\", "
-          + "and if not, with \"(higher is better)\""
-      )
-    }
-
-    // A preference couldn't tell such a name from a number.
-    if not name.char_list().any(unicode.is_letter) {
-      fail header.mistake("expected the name of a criterion, not \"{name}\"")
-    }
-
-    columns.push(Column { name, remark: direction })
-  }
-
-  hashes.check_no_remark_cut_off(header, cells[cells.size - 1])
-  columns
-}
-
-data Table { criteria: List<Criterion>, options: List<Option>, denominator: Integer }
-
-// An option, with its scores as they were typed.
-data Entry { name: Text, scores: List<Numeral> }
-
-fn Entry.counted(self, criteria: [Criterion]) -> List<Fraction> {
-  require @scores.size == criteria.size
-
-  List.filled_by(criteria.size, at => criteria[at].counted(@scores[at].value))
-}
-
-fn Entry.capped(self, criteria: [Criterion]) -> List<Size> {
-  require @scores.size == criteria.size
-  claim every at, criterion in criteria {
-    result.has(at) == (criterion.scale is some(scale) and scale.points(@scores[at].value).is_capped)
-  }
-
-  var capped = List<Size>()
-  for at, criterion in criteria {
-    if criterion.scale is some(scale) and scale.points(@scores[at].value).is_capped {
-      capped.push(at)
-    }
-  }
-
-  capped
-}
-
-fn tabulate(criteria: [Criterion], entries: [Entry]) -> Table {
-  // Each score is counted as the table's own criteria say, and the report prints those.
-  claim result.criteria == criteria and result.options.size == entries.size
-  claim every at, option in result.options {
-    option.scores.size == criteria.size and every column, score in option.scores {
-      if criteria[column].scale is some(scale) {
-        scale.points(entries[at].scores[column].value).value
-          .is_ratio(score.value(), result.denominator.value())
-      } else {
-        entries[at].scores[column].value.is_ratio(
-          if criteria[column].direction is :higher { score.value() } else { -score.value() },
-          result.denominator.value(),
-        )
-      }
-    }
-  }
-
-  denominator = fraction.common_denominator(entries.flat_map(entry => entry.counted(criteria)))
-  options = entries.map(entry => Option {
-    name: entry.name,
-    scores: fraction.scale_up(entry.counted(criteria), denominator),
-    capped: entry.capped(criteria),
-  })
-
-  Table { criteria, options, denominator }
-}
-
-fn read_scores(lines: [Line]) -> (List<Column>, List<Entry>) {
-  header = lines.first() else fail Mistake { line: none, message: "there are no [scores]" }
-  if lines.get(1) is some(row) { hashes.check_no_name_cut_off(header, row) }
-  separator = header.separator()
-  columns = read_columns(header, separator)
-  if lines.size == 1 {
-    fail header.mistake("there are no options under these headings")
-  }
-
-  var entries = List<Entry>(), taken = Set<Text>()
-  var percent_signs = columns.map(column => PercentSigns(column.name, "scores"))
-  for line in lines[1..] {
-    hashes.check_no_hash_in_front(line)
-    cells = line.cells(separator)
-    if cells.size != columns.size + 1 {
-      fail line.mistake("expected a name and {columns.size.with_noun("score", "scores")}")
-    }
-
-    reserve_name(line, cells[0], edit taken)
-    var scores = List<Numeral>()
-    for at, cell in cells[1..] {
-      score = line.read_number(cell)
-      percent_signs[at].check(line, score)
-      scores.push(score)
-    }
-
-    entries.push(Entry { name: cells[0], scores })
-  }
-
-  (columns, entries)
-}
 
 // It quotes the whole line, which names the criterion even if the = is missing.
 fn not_a_scale(line: Line) -> Mistake {

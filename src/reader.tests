@@ -24,8 +24,8 @@ test "reads every part of a file, in any order" {
   ]
   expect card.denominator == integer(6)
   expect card.options == [
-    Option { name: "Smith, Jones", scores: row_of([9, -12]) },
-    Option { name: "#1 Staffing", scores: row_of([2, 24]) },
+    scorecard.Option { name: "Smith, Jones", scores: row_of([9, -12]) },
+    scorecard.Option { name: "#1 Staffing", scores: row_of([2, 24]) },
   ]
   expect card.preferences
     == [Preference { line: 3, text: "speed >= cost", rows: [row_of([1, -1])] }]
@@ -36,7 +36,7 @@ test "reads every part of a file, in any order" {
 test "reads a table that's pasted from a spreadsheet, and needs no other part" {
   card = read("[scores]\n\tspeed\tcost\nSmith, Jones\t1\t2\n")
   expect card.criterion_names() == ["speed", "cost"]
-  expect card.options == [Option { name: "Smith, Jones", scores: row_of([1, 2]) }]
+  expect card.options == [scorecard.Option { name: "Smith, Jones", scores: row_of([1, 2]) }]
   expect card.preferences.is_empty() and card.current is none
 }
 
@@ -49,7 +49,7 @@ test "any name may be quoted, and any row may have a comment" {
 
   card = read("[scores]\n{table_text}")
   expect card.criterion_names() == ["speed", "cost, total"]
-  expect card.options == [Option { name: "Smith, Jones", scores: row_of([1, 2]) }]
+  expect card.options == [scorecard.Option { name: "Smith, Jones", scores: row_of([1, 2]) }]
 }
 
 table Name | words: Str {
@@ -95,7 +95,7 @@ test "a table reads the same however it's separated, padded, quoted and commente
   row = row_layout.written([names[2].words, "1", "-2"], has_tabs)
   card = read("[scores]\n{headings}\n{row}")
   expect card.criterion_names() == criteria
-  expect card.options == [Option { name: names[2].words, scores: row_of([1, -2]) }]
+  expect card.options == [scorecard.Option { name: names[2].words, scores: row_of([1, -2]) }]
 }
 
 fn mistake_in(file: Str) -> Text {
