@@ -1,5 +1,6 @@
 import ./fraction { integer }
 import ./helpers { row_of, weights_of }
+import ./scorecard { Criterion, Option }
 
 const every_part = """
   # A comment
