@@ -4,6 +4,7 @@ import unicode
 import ../fraction { Fraction }
 import ../weights { Row }
 import ./names { name_key }
+import ./slips { Slip, StrayNumber, has_comparison, own_line_advice, refusal_for }
 
 pub data Unreadable { message: Text }
 
@@ -18,11 +19,8 @@ data Term { sum: Sum, is_lone_number: Bool = false }
 type Parser {
   scanner: scan.Scanner,
   criteria: [Text],
-  lone_numbers: List<(Str, Fraction)> = [],
-  has_range: Bool = false,
-  last_number_end: Size? = none,
-  has_tight_minus: Bool = false,     // A minus sign touches a number on both sides.
-  stray_number: Unreadable? = none,  // For the first number that's right before a criterion.
+  slips: List<Slip> = [],
+  last_number_end: Size? = none,  // An offset in the scanner's text.
 }
 
 const number_characters = ascii_set("0123456789./%")
@@ -61,7 +59,7 @@ fn Parser.number(edit self) -> (Str, Fraction)? {
   if text.is_empty() { return none }
   number = fraction.parse(text) else fail Unreadable { message: "\"{text}\" isn't a number" }
   if @last_number_end is some(end) and @scanner.text_since(end) == "-{text}" {
-    @has_tight_minus = true
+    @slips.push(:tight_minus)
   }
 
   @last_number_end = @scanner.offset()
@@ -70,27 +68,9 @@ fn Parser.number(edit self) -> (Str, Fraction)? {
 
 fn Parser.eat_times(edit self) -> Bool { @scanner.eat_token("*") or @scanner.eat_token("×") }
 
-const own_line_advice = "each preference needs its own line"
-
-fn Parser.has_comparison_ahead(self) -> Bool {
-  @scanner.rest.char_list().any(char => char is '=' | '≥' | '≤')
-}
-
-// Such a number may be a list's, or end another preference, or be a multiplier that lacks its *.
-fn Parser.number_before(self, number: Str, criterion: Size, is_line_start: Bool) -> Unreadable {
-  name = @criteria[criterion]
-  also = if is_line_start {
-    "a list needs its numbers taken off, and "
-  } else if @has_comparison_ahead() {
-    "{own_line_advice}, and "
-  } else {
-    ""
-  }
-
-  Unreadable {
-    message: "\"{number}\" is right before \"{name}\": "
-      + "{also}a multiplier needs its *, as in \"2 * {name}\"",
-  }
+// "cost <= 40" would quietly allow every weighting, when it almost surely means 40%.
+fn lacks_percent_sign(text: Str, number: Fraction) -> Bool {
+  not text.ends_with("%") and number.compare(Fraction.whole(1)) > 0
 }
 
 // Reads "speed", "2 * speed", "speed * 2" or "20%".
@@ -105,15 +85,22 @@ fn Parser.term(edit self) -> Term {
   (text, number) = @number() else fail @expected("a number or a criterion ({@criteria.join(", ")})")
   has_times = @eat_times()
   if @criterion() is some(criterion) {
-    if not has_times and @stray_number is none {
-      @stray_number = @number_before(text, criterion, is_line_start)
+    if not has_times {
+      stray = StrayNumber {
+        number: text,
+        criterion: @criteria[criterion],
+        is_line_start,
+        rest: @scanner.rest,
+      }
+
+      @slips.push(:stray_number(stray))
     }
 
     return @multiple(number, criterion)
   }
 
   if has_times { fail @expected_criterion() }
-  @lone_numbers.push((text, number))
+  if lacks_percent_sign(text, number) { @slips.push(:missing_percent_sign(text)) }
   Term { sum: List.filled(@criteria.size, number), is_lone_number: true }
 }
 
@@ -132,7 +119,7 @@ fn Parser.sum(edit self) -> Sum {
       sum[at] = if is_subtracted { sum[at].sub(number) } else { sum[at].add(number) }
     }
 
-    if follows_lone_number and is_subtracted and term.is_lone_number { @has_range = true }
+    if follows_lone_number and is_subtracted and term.is_lone_number { @slips.push(:range) }
     follows_lone_number = term.is_lone_number
     is_subtracted = @scanner.eat_token("-")
     if not is_subtracted and not @scanner.eat_token("+") { return sum }
@@ -150,38 +137,8 @@ fn Parser.comparison(edit self, is_first: Bool) -> Comparison {
   }
 
   var problem = @expected(">=, <= or =")
-  if not is_first and @has_comparison_ahead() { problem.message.add(" ({own_line_advice})") }
+  if not is_first and has_comparison(@scanner.rest) { problem.message.add(" ({own_line_advice})") }
   fail problem
-}
-
-// "cost <= 40" would quietly allow every weighting, when it almost surely means 40%.
-fn Parser.missing_percent_sign(self) -> Text? {
-  for (text, number) in @lone_numbers {
-    if not text.ends_with("%") and number.sub(Fraction.whole(1)).sign() > 0 {
-      return "the weights add up to 1, so did you mean {text}%?"
-    }
-  }
-
-  none
-}
-
-// This waits for the end of the line, since in "50% - 2 sped" the mistake is the name.
-fn Parser.check_no_range(self) {
-  if @has_range {
-    fail Unreadable {
-      message: "a number minus a number looks like a range, "
-        + "so write it in the form \"20% <= cost <= 30%\"",
-    }
-  }
-
-  if @has_tight_minus {
-    // Someone who meant to subtract would otherwise add the spaces, and be refused again.
-    also = @missing_percent_sign().map(advice => " (and {advice})") else ""
-    fail Unreadable {
-      message: "a minus sign that touches two numbers looks like a range, so write it in the form "
-        + "\"speed <= quality <= 2 * speed\", or put spaces around it to subtract{also}",
-    }
-  }
 }
 
 // Whether a minus sign comes next that touches no number. Digits in a name aren't one.
@@ -199,7 +156,7 @@ fn surplus(larger: Sum, smaller: Sum) -> Row {
 pub fn parse(text: Str, criteria: [Text]) -> List<Row> {
   key = name_key(text)
   var parser = Parser { scanner: scan.new(key), criteria }
-  has_bullet = parser.is_at_bullet()
+  if parser.is_at_bullet() { parser.slips.push(:bullet) }
   var rows = List<Row>(), left = parser.sum()
   while rows.is_empty() or parser.scanner.skip_to_token() is not none {
     comparison = parser.comparison(is_first: rows.is_empty())
@@ -209,15 +166,7 @@ pub fn parse(text: Str, criteria: [Text]) -> List<Row> {
     left = right
   }
 
-  parser.check_no_range()
-  if parser.missing_percent_sign() is some(message) { fail Unreadable { message } }
-  if has_bullet {
-    fail Unreadable {
-      message: "a minus sign at the start looks like a bullet, "
-        + "so take it off, or write \"-1 * speed\" to subtract",
-    }
-  }
-
-  if parser.stray_number is some(problem) { fail problem }
+  // Slips wait for the end of the line, since in "50% - 2 sped" the mistake is the name.
+  if refusal_for(parser.slips) is some(message) { fail Unreadable { message } }
   rows
 }
