@@ -13,6 +13,27 @@ fn with_tool(scene: fn()) {
   })
 }
 
+fn refused(message: Str) -> CommandResult {
+  CommandResult { exit_code: 2, stderr: "reweigh: {message}\n" }
+}
+
+fn check_result(input: Str, expected: CommandResult, arguments: Str) {
+  with_tool(() => { expect run_command(arguments, input: input) == expected })
+}
+
+// These three give the command a scorecard, and check its exit code and all that it prints.
+fn check_report(input: Str, stdout: Str, arguments: Str = "") {
+  check_result(input, CommandResult { stdout }, arguments)
+}
+
+fn check_contradiction(input: Str, stdout: Str, arguments: Str = "") {
+  check_result(input, CommandResult { exit_code: 1, stdout }, arguments)
+}
+
+fn check_refusal(input: Str, message: Str, arguments: Str = "") {
+  check_result(input, refused(message), arguments)
+}
+
 test "reports on the example, from a file or from standard input" with scenarios {
   with_tool(() => {
     expected = CommandResult { stdout: example_report.utf8_lossy() }
@@ -43,13 +64,7 @@ test "names contradictory preferences, and ranks nothing" with scenarios {
       line 8:  20% <= cost <= 10%
 
     """
-  with_tool(() => {
-    expect run_command("", input: input) == CommandResult { exit_code: 1, stdout }
-  })
-}
-
-fn refused(message: Str) -> CommandResult {
-  CommandResult { exit_code: 2, stderr: "reweigh: {message}\n" }
+  check_contradiction(input, stdout)
 }
 
 test "refuses a scorecard that it can't read" with scenarios {
@@ -90,12 +105,11 @@ test "refuses a range that's written with a minus sign" with scenarios {
     ("speed >= 10%\ncost >= 0.2 - 0.3", 7),
   )
 
-  with_tool(() => {
-    expect run_command("", input: "{two_agencies}[agreed]\n{agreed}\n") == refused(
-      "line {line}: a number minus a number looks like a range, "
-        + "so write it in the form \"20% <= cost <= 30%\""
-    )
-  })
+  check_refusal(
+    "{two_agencies}[agreed]\n{agreed}\n",
+    "line {line}: a number minus a number looks like a range, "
+      + "so write it in the form \"20% <= cost <= 30%\"",
+  )
 }
 
 test "refuses a range of multipliers, and names a missing % too" with scenarios {
@@ -104,12 +118,11 @@ test "refuses a range of multipliers, and names a missing % too" with scenarios 
     ("quality = 2-3 * speed", " (and the weights add up to 1, so did you mean 2%?)"),
   )
 
-  with_tool(() => {
-    expect run_command("", input: "{two_agencies}[agreed]\n{agreed}\n") == refused(
-      "line 6: a minus sign that touches two numbers looks like a range, so write it in the form "
-        + "\"speed <= quality <= 2 * speed\", or put spaces around it to subtract{also}"
-    )
-  })
+  check_refusal(
+    "{two_agencies}[agreed]\n{agreed}\n",
+    "line 6: a minus sign that touches two numbers looks like a range, so write it in the form "
+      + "\"speed <= quality <= 2 * speed\", or put spaces around it to subtract{also}",
+  )
 }
 
 test "other subtractions, and a line that allows every weighting, are read" with scenarios {
@@ -122,35 +135,28 @@ test "other subtractions, and a line that allows every weighting, are read" with
       line 7:  speed * 2 - 60% >= cost
 
     """
-  with_tool(() => {
-    expect run_command("", input: "{two_agencies}[agreed]\n{agreed}\n")
-      == CommandResult { exit_code: 1, stdout }
-  })
+  check_contradiction("{two_agencies}[agreed]\n{agreed}\n", stdout)
 }
 
 test "a large multiplier doesn't hide a stray number" with scenarios {
   agreed = each("quality = 2 - 3 * speed", "cost <= 3 * speed + 2", "3 * cost <= 2")
-  with_tool(() => {
-    expect run_command("", input: "{two_agencies}[agreed]\n{agreed}\n")
-      == refused("line 6: the weights add up to 1, so did you mean 2%?")
-  })
+  check_refusal(
+    "{two_agencies}[agreed]\n{agreed}\n",
+    "line 6: the weights add up to 1, so did you mean 2%?",
+  )
 }
 
 test "refuses a column in which a % was forgotten" with scenarios {
   input = "[scores]\nagency, fill rate, retention\nAlder, 80%, 91%\nBirch, 60%, 70\n"
-  with_tool(() => {
-    expect run_command("", input: input) == refused(
-      "line 4: \"retention\" has both 91% and 70, so give all of its scores a %, or none"
-    )
-  })
+  check_refusal(
+    input,
+    "line 4: \"retention\" has both 91% and 70, so give all of its scores a %, or none",
+  )
 }
 
 test "refuses a row that was commented out without a space" with scenarios {
   input = "[scores]\nagency, speed, cost\nAlder, 9, 5\n#Birch, 9, 9\n"
-  with_tool(() => {
-    expect run_command("", input: input)
-      == refused("line 4: put a space after the # for a comment, or put the name in quotes")
-  })
+  check_refusal(input, "line 4: put a space after the # for a comment, or put the name in quotes")
 }
 
 test "says which way each criterion counts" with scenarios {
@@ -202,9 +208,7 @@ test "says which way each criterion counts" with scenarios {
       0%                0%    100%       Alder and Birch
 
     """
-  with_tool(() => {
-    expect run_command("", input: input) == CommandResult { stdout }
-  })
+  check_report(input, stdout)
 }
 
 test "reads a quoted #, a comment, and zeros with or without a %" with scenarios {
@@ -263,16 +267,11 @@ test "reads a quoted #, a comment, and zeros with or without a %" with scenarios
       0%         100%  #1 Staffing
 
     """
-  with_tool(() => {
-    expect run_command("", input: input) == CommandResult { stdout }
-  })
+  check_report(input, stdout)
 }
 
 test "reports on a scorecard in dollars, days, marks and rates" with scenarios {
-  with_tool(() => {
-    expect run_command("", input: own_units.utf8_lossy())
-      == CommandResult { stdout: own_units_report.utf8_lossy() }
-  })
+  check_report(own_units.utf8_lossy(), own_units_report.utf8_lossy())
 }
 
 test "shows capped points, and ends that come from the scores" with scenarios {
@@ -345,9 +344,7 @@ test "shows capped points, and ends that come from the scores" with scenarios {
       0%   90%      10%    Alder
 
     """
-  with_tool(() => {
-    expect run_command("", input: input) == CommandResult { stdout }
-  })
+  check_report(input, stdout)
 }
 
 test "shows ends as typed, and ranks by exact totals that it shows rounded" with scenarios {
@@ -423,9 +420,7 @@ test "shows ends as typed, and ranks by exact totals that it shows rounded" with
       0%    100%            Birch
 
     """
-  with_tool(() => {
-    expect run_command("", input: input) == CommandResult { stdout }
-  })
+  check_report(input, stdout)
 }
 
 const fee_and_retention = """
@@ -459,9 +454,7 @@ test "refuses a mistake in the scales, even if the preferences are contradictory
     ),
   )
 
-  with_tool(() => {
-    expect run_command("", input: "{fee_and_retention}{rest}\n") == refused(message)
-  })
+  check_refusal("{fee_and_retention}{rest}\n", message)
 }
 
 // Checks that --round gives this "Who can win", and the rest of the report as it is without it.
@@ -642,13 +635,13 @@ test "--round changes neither contradictions nor refusals" with scenarios {
       line 8:  quality >= 40%
 
     """
-  with_tool(() => {
-    arguments = each("", "--round")
-    expect run_command(arguments, input: "{scores}speed >= 2/3\nquality >= 40%\n")
-      == CommandResult { exit_code: 1, stdout }
-    expect run_command(arguments, input: "{scores}price >= 10%\n")
-      == refused("line 7: expected a number or a criterion (speed, quality) at \"price >= 10%\"")
-  })
+  arguments = each("", "--round")
+  check_contradiction("{scores}speed >= 2/3\nquality >= 40%\n", stdout, arguments)
+  check_refusal(
+    "{scores}price >= 10%\n",
+    "line 7: expected a number or a criterion (speed, quality) at \"price >= 10%\"",
+    arguments,
+  )
 }
 
 test "the help describes --round" with scenarios {
@@ -663,12 +656,11 @@ const acme_and_bolt = "[scores]\nagency, speed, quality\nAcme, 9, 2\nBolt, 3, 8\
 test "refuses a bullet, and any other minus sign at the start that touches no number"
     with scenarios {
   line = each("- speed <= 40%", "- speed >= 40%", "-speed <= 40%", "- 10% <= speed")
-  with_tool(() => {
-    expect run_command("", input: "{acme_and_bolt}quality >= 10%\n{line}\n") == refused(
-      "line 7: a minus sign at the start looks like a bullet, "
-        + "so take it off, or write \"-1 * speed\" to subtract"
-    )
-  })
+  check_refusal(
+    "{acme_and_bolt}quality >= 10%\n{line}\n",
+    "line 7: a minus sign at the start looks like a bullet, "
+      + "so take it off, or write \"-1 * speed\" to subtract",
+  )
 }
 
 test "refuses the first line of a numbered list" with scenarios {
@@ -677,42 +669,38 @@ test "refuses the first line of a numbered list" with scenarios {
     ("2 quality >= 60%", "2", "quality"),
   )
 
-  with_tool(() => {
-    expect run_command("", input: "{acme_and_bolt}{agreed}\n") == refused(
-      "line 6: \"{number}\" is right before \"{name}\": a list needs its numbers taken off, "
-        + "and a multiplier needs its *, as in \"2 * {name}\""
-    )
-  })
+  check_refusal(
+    "{acme_and_bolt}{agreed}\n",
+    "line 6: \"{number}\" is right before \"{name}\": a list needs its numbers taken off, "
+      + "and a multiplier needs its *, as in \"2 * {name}\"",
+  )
 }
 
 test "refuses a multiplier that has no *" with scenarios {
-  with_tool(() => {
-    expect run_command("", input: "{acme_and_bolt}speed >= 10%\nquality >= 2 speed\n") == refused(
-      "line 7: \"2\" is right before \"speed\": a multiplier needs its *, as in \"2 * speed\""
-    )
-  })
+  check_refusal(
+    "{acme_and_bolt}speed >= 10%\nquality >= 2 speed\n",
+    "line 7: \"2\" is right before \"speed\": a multiplier needs its *, as in \"2 * speed\"",
+  )
 }
 
 test "refuses two preferences on one line" with scenarios {
   (line, number) =
     each(("speed >= 60%   quality >= 10%", "60%"), ("speed >= 10%\tquality >= 20%", "10%"))
 
-  with_tool(() => {
-    expect run_command("", input: "{acme_and_bolt}{line}\n") == refused(
-      "line 6: \"{number}\" is right before \"quality\": each preference needs its own line, "
-        + "and a multiplier needs its *, as in \"2 * quality\""
-    )
-  })
+  check_refusal(
+    "{acme_and_bolt}{line}\n",
+    "line 6: \"{number}\" is right before \"quality\": each preference needs its own line, "
+      + "and a multiplier needs its *, as in \"2 * quality\"",
+  )
 }
 
 test "refuses a preference that comes after a comment and a lone CR" with scenarios {
   agreed = "speed >= 60% # agreed in May\rquality >= 60%\n"
-  with_tool(() => {
-    expect run_command("", input: acme_and_bolt + agreed) == refused(
-      "line 6: U+000D breaks this line in two, so put an ordinary line break in its place, "
-        + "since each row, scale, weight or preference needs its own line"
-    )
-  })
+  check_refusal(
+    acme_and_bolt + agreed,
+    "line 6: U+000D breaks this line in two, so put an ordinary line break in its place, "
+      + "since each row, scale, weight or preference needs its own line",
+  )
 }
 
 test "refuses a criterion whose name has a # that stands alone" with scenarios {
@@ -725,11 +713,10 @@ test "refuses a criterion whose name has a # that stands alone" with scenarios {
   )
 
   input = "[scores]\n{headings}\nAcme,9,2\nBolt,3,8\n[agreed]\n{name} >= 60%\nspeed >= 60%\n"
-  with_tool(() => {
-    expect run_command("", input: input) == refused(
-      "line 2: the # in \"{name}\" would begin a comment, so use a name such as \"No. of hires\""
-    )
-  })
+  check_refusal(
+    input,
+    "line 2: the # in \"{name}\" would begin a comment, so use a name such as \"No. of hires\"",
+  )
 }
 
 test "reads C# and #hires as names, beside comments and with CRLF" with scenarios {
@@ -790,9 +777,7 @@ test "reads C# and #hires as names, beside comments and with CRLF" with scenario
       45%  55%     Bolt
 
     """
-  with_tool(() => {
-    expect run_command("", input: input.replace("\n", "\r\n")) == CommandResult { stdout }
-  })
+  check_report(input.replace("\n", "\r\n"), stdout)
 }
 
 test "names a repeated line among those that the current weights break" with scenarios {
@@ -854,9 +839,7 @@ test "names a repeated line among those that the current weights break" with sce
       30%    70%      Bolt
 
     """
-  with_tool(() => {
-    expect run_command("", input: input) == CommandResult { stdout }
-  })
+  check_report(input, stdout)
 }
 
 test "reads a table with tabs, and quotes a name in a list if it has a comma or an \"and\""
@@ -914,9 +897,7 @@ test "reads a table with tabs, and quotes a name in a list if it has a comma or 
       20%    80%      Bolt
 
     """
-  with_tool(() => {
-    expect run_command("", input: input) == CommandResult { stdout }
-  })
+  check_report(input, stdout)
 }
 
 test "two options that share the lead each get their own answer" with scenarios {
@@ -974,9 +955,7 @@ test "two options that share the lead each get their own answer" with scenarios 
       50%    50%      Acme and Bolt
 
     """
-  with_tool(() => {
-    expect run_command("", input: input) == CommandResult { stdout }
-  })
+  check_report(input, stdout)
 }
 
 test "measures a shift from current weights that break the agreement" with scenarios {
@@ -1034,9 +1013,7 @@ test "measures a shift from current weights that break the agreement" with scena
       0%     100%     Bolt
 
     """
-  with_tool(() => {
-    expect run_command("", input: input) == CommandResult { stdout }
-  })
+  check_report(input, stdout)
 }
 
 test "a row stays exact if rounding would take it past a floor" with scenarios {
@@ -1094,9 +1071,7 @@ test "a row stays exact if rounding would take it past a floor" with scenarios {
       12.4%  87.6%    Bolt
 
     """
-  with_tool(() => {
-    expect run_command("--round", input: input) == CommandResult { stdout }
-  })
+  check_report(input, stdout, "--round")
 }
 
 test "names each of two separate contradictions" with scenarios {
@@ -1121,9 +1096,7 @@ test "names each of two separate contradictions" with scenarios {
       line 8:  20% <= quality <= 10%
 
     """
-  with_tool(() => {
-    expect run_command("", input: input) == CommandResult { exit_code: 1, stdout }
-  })
+  check_contradiction(input, stdout)
 }
 
 test "a marker that makes good arithmetic is read as it's written" with scenarios {
@@ -1136,24 +1109,21 @@ test "a marker that makes good arithmetic is read as it's written" with scenario
       line 7:  2. * speed >= 120%
 
     """
-  with_tool(() => {
-    expect run_command("", input: input) == CommandResult { exit_code: 1, stdout }
-  })
+  check_contradiction(input, stdout)
 }
 
 test "names a missing % before a bullet" with scenarios {
-  with_tool(() => {
-    expect run_command("", input: "{acme_and_bolt}- speed <= 40\n")
-      == refused("line 6: the weights add up to 1, so did you mean 40%?")
-  })
+  check_refusal(
+    "{acme_and_bolt}- speed <= 40\n",
+    "line 6: the weights add up to 1, so did you mean 40%?",
+  )
 }
 
 test "names an odd line break before a mistake on an earlier line" with scenarios {
   input = acme_and_bolt.replace("9, 2", "9, n/a") + "speed >= 60%\u{2028}quality >= 10%\n"
-  with_tool(() => {
-    expect run_command("", input: input) == refused(
-      "line 6: U+2028 breaks this line in two, so put an ordinary line break in its place, "
-        + "since each row, scale, weight or preference needs its own line"
-    )
-  })
+  check_refusal(
+    input,
+    "line 6: U+2028 breaks this line in two, so put an ordinary line break in its place, "
+      + "since each row, scale, weight or preference needs its own line",
+  )
 }
