@@ -1,21 +1,9 @@
 import ./fraction { integer }
 import ./helpers { row_of, weights_of }
+import ./reader/samples {
+  Name, Place, RowLayout, every_part, headings_with, in_own_units, mistake_in,
+}
 import ./scorecard { Criterion, Option }
-
-const every_part = """
-  # A comment
-  [agreed]
-  speed  >= cost  # Ann's idea
-
-  [ Scores ]
-  agency, speed, cost (Lower is better)
-  "Smith, Jones", 1.5, 2
-  "#1 Staffing",  1/3, -4
-
-  [current]
-  Cost = 3
-  speed = 1
-  """
 
 test "reads every part of a file, in any order" {
   card = read(each(every_part, "\u{feff}" + every_part.replace("\n", "\r\n")))
@@ -53,36 +41,6 @@ test "any name may be quoted, and any row may have a comment" {
   expect card.options == [scorecard.Option { name: "Smith, Jones", scores: row_of([1, 2]) }]
 }
 
-table Name | words: Str {
-  plain    | "Acme"
-  comma    | "Smith, Jones"
-  quote    | "The \"A\" Team"
-  hash     | "#1 Qualité"
-}
-
-table Blank | text: Str {
-  nothing   | ""
-  spaces    | "  "
-  tab       | "\t"
-}
-
-data Cell { before: Blank, is_quoted: Bool, after: Blank }
-data RowLayout { cells: [Cell; 3], comment_after: Blank? }
-
-fn Cell.written(self, text: Str, has_tabs: Bool) -> Text {
-  needs_quotes = text.has('"') or (text.has(',') and not has_tabs)
-  body = if @is_quoted or needs_quotes { "\"{text.replace("\"", "\"\"")}\"" } else { "{text}" }
-  padded = "{@before.text}{body}{@after.text}"
-  if has_tabs { padded.replace("\t", " ") } else { padded }
-}
-
-fn RowLayout.written(self, texts: [Text], has_tabs: Bool) -> Text {
-  row = List
-    .filled_by(3, at => @cells[at].written(texts[at], has_tabs))
-    .join(if has_tabs { "\t" } else { "," })
-  if @comment_after is some(blank) { "{row} {blank.text}# a \"note,\tin short" } else { row }
-}
-
 test "a table reads the same however it's separated, padded, quoted and commented" (
   corner: Name?,
   names: [Name; 3],
@@ -97,11 +55,6 @@ test "a table reads the same however it's separated, padded, quoted and commente
   card = read("[scores]\n{headings}\n{row}")
   expect card.criterion_names() == criteria
   expect card.options == [scorecard.Option { name: names[2].words, scores: row_of([1, -2]) }]
-}
-
-fn mistake_in(file: Str) -> Text {
-  _ = read(file) catch e { return "{e.line else 0}: {e.message}" }
-  "none"
 }
 
 test "names a mistake in the layout or the headings" {
@@ -168,25 +121,12 @@ test "of two mistakes in the layout, the earlier one is named" {
   expect mistake_in("[scores]\nx\ry\n[notes]").starts_with("2: U+000D breaks")
 }
 
-test "a damaged file doesn't make it panic" (position: u16, new_byte: u8?) {
-  var file = copy every_part.bytes
-  at = Int(position) % file.size
-  if new_byte is some(byte) { file[at] = byte } else { file.truncate(at) }
-  _ = mistake_in(file.utf8_lossy())
-}
-
 // Whether a row of three headings has the scores under the one at `at` count against an option.
 fn counts_against(headings: [Text], at: Size) -> Bool {
   card = read("[scores]\n{headings.join(", ")}\nAcme, 1, 1")
 
   // What's said over the names is about every criterion.
   card.options[0].scores[max(at - 1, 0)].negative
-}
-
-fn headings_with(heading: Str, at: Size) -> List<Text> {
-  var headings: List<Text> = ["agency", "speed", "quality"]
-  headings[at] = heading
-  headings
 }
 
 table Topic | words: Str {
@@ -224,8 +164,6 @@ table Frame | before: Str | after: Str {
   dashed    | " - "       | ""
   with_unit | " ("        | "; in days)"
 }
-
-type Place = Int where 0 <= it <= 2
 
 test "scores count the way that their heading says, or it's refused" (
   topic: Topic,
@@ -294,43 +232,6 @@ test "a table is refused at the first row that mixes % into a column, and only t
 
   expect mistake_in(file) == "none"
 }
-
-test "a row with a # in front is never an option: it's a comment, or it's refused" (
-  indent: Blank,
-  is_doubled: Bool,
-  gap: Blank,
-  name: Name,
-  layout: RowLayout,
-  has_tabs: Bool,
-  at: Place,
-) {
-  var rows: List<Text> = ["agency,speed,cost", "Alder,9,5", "Cedar,5,9"]
-  if has_tabs { rows = rows.map(row => row.replace(",", "\t")) }
-  after = gap.text + layout.written([name.words, "9", "9"], has_tabs)
-  rows.insert(at + 1, "{indent.text}{if is_doubled { "##" } else { "#" }}{after}")
-
-  file = "[scores]\n{rows.join("\n")}"
-  if not is_doubled and after[0].is_space() {
-    expect read(file).options.map(option => option.name) == ["Alder", "Cedar"]
-  } else {
-    expect mistake_in(file).starts_with("{at + 3}: put a space after the #")
-  }
-}
-
-test "a # may begin the headings or a name in quotes, and may come later in any name" {
-  card = read("[scores]\n#agency, #hires\n \"#1 Staffing\", 1\nC# Talent, 2\nTeam #2, 3")
-  expect card.criterion_names() == ["#hires"]
-  expect card.options.map(option => option.name) == ["#1 Staffing", "C# Talent", "Team #2"]
-}
-
-const in_own_units = """
-  [scores]
-  agency, fee (lower is better), days, retention (higher is better)
-  Alder, 18000, 30, 0
-  Birch, 22000, 70, 70%
-  [scales]
-
-  """
 
 test "scales count each score as its points, however they're spaced and wherever they are" {
   fee = each("fee = worst 25000, best 15000", " FEE=Best\t15000.0 ,WORST  50000/2 # a note")
@@ -431,14 +332,6 @@ test "ends are refused exactly when they differ about % from each other or their
   }
 }
 
-test "damaged scales don't make it panic" (position: u16, new_byte: u8?) {
-  scales = "fee = worst 2, best 1\ndays = from the scores\nretention = best 9%, worst 0"
-  var file = copy (in_own_units + scales).bytes
-  at = Int(position) % file.size
-  if new_byte is some(byte) { file[at] = byte } else { file.truncate(at) }
-  _ = mistake_in(file.utf8_lossy())
-}
-
 const odd_breaks: List<Text> = ["\r", "\u{b}", "\u{c}", "\u{85}", "\u{2028}", "\u{2029}"]
 
 const every_section =
@@ -464,61 +357,12 @@ test "a line with text on both sides of an odd line break is refused, wherever t
   }
 }
 
-table Word | text: Str {
-  hash     | "#"
-  plain    | "hires"
-  sharp    | "C#"
-  tag      | "#new"
-}
-
-table Space | text: Str  | is_ascii: Bool {
-  plain     | " "        | true
-  wide      | "  "       | true
-  no_break  | "\u{a0}"   | false
-  em        | "\u{2003}" | false
-  full      | "\u{3000}" | false
-}
-
-data Phrase { first: Word, rest: List<(Space, Word)> } where rest.size <= 3
-
-fn Phrase.written(self) -> Text {
-  "{@first.text}{@rest.map(((space, word)) => "{space.text}{word.text}").join("")}"
-}
-
-fn Phrase.has_lone_hash(self) -> Bool { @first is :hash or @rest.any(((_, word)) => word is :hash) }
-
-test "a comment after the headings is still one, even above a row that doesn't fit" {
-  expect read("[scores]\nx, a, Avg # of days\nAcme, 1, 2").criterion_names() == ["a", "Avg"]
-  expect read("[scores]\nx\ta\t# a note\nAcme\t1").criterion_names() == ["a"]
-  expect mistake_in("[scores]\nx, a # a note\nAcme, 1, 2") == "3: expected a name and 1 score"
-}
-
-test "a # beside a space that isn't ASCII begins no comment, but no criterion may have one" {
-  expect read("[scores]\nx, a\nTeam #\u{a0}1, 2").options[0].name == "Team #\u{a0}1"
-  expect mistake_in("[scores]\nx, #\u{a0}of hires\nAcme, 2").contains("would begin a comment")
-}
-
-test "a preference about a criterion that was accepted is read in full" (
-  phrase: Phrase,
-  layout: RowLayout,
-  has_tabs: Bool,
-  is_last: Bool,
-) {
-  at = if is_last { 2 } else { 1 }
-  headings = layout.written(headings_with(phrase.written(), at), has_tabs)
-  scores = "[scores]\n{headings}\n{["Acme", "1", "2"].join(if has_tabs { "\t" } else { "," })}\n"
-  card = read(scores) catch mistake {
-    expect phrase.has_lone_hash() and mistake.line == 2
-    expect mistake.message.ends_with("so use a name such as \"No. of hires\"")
-    return
-  }
-
-  // After the last heading, a # that stands alone outside quotes is still a comment.
-  name = card.criteria[at - 1].name
-  expect name == phrase.written() or (is_last and not layout.cells[at].is_quoted)
-
-  row = row_of(if is_last { [-3, 2] } else { [2, -3] })
-  for line in ["{name} >= 60%", "60% <= {name}"] {
-    expect read("{scores}[agreed]\n{line}").preferences.map(each => each.rows) == [[row]]
+test "a damaged file doesn't make it panic" (position: u16, new_byte: u8?) {
+  scales = "fee = worst 2, best 1\ndays = from the scores\nretention = best 9%, worst 0"
+  for whole in ["{every_part}", in_own_units + scales] {
+    var file = copy whole.bytes
+    at = Int(position) % file.size
+    if new_byte is some(byte) { file[at] = byte } else { file.truncate(at) }
+    _ = mistake_in(file.utf8_lossy())
   }
 }
