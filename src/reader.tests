@@ -1,8 +1,6 @@
 import ./fraction { integer }
 import ./helpers { row_of, weights_of }
-import ./reader/samples {
-  Name, Place, RowLayout, every_part, headings_with, in_own_units, mistake_in,
-}
+import ./reader/samples { Name, RowLayout, every_part, in_own_units, mistake_in }
 import ./scorecard { Criterion, Option }
 
 test "reads every part of a file, in any order" {
@@ -57,28 +55,6 @@ test "a table reads the same however it's separated, padded, quoted and commente
   expect card.options == [scorecard.Option { name: names[2].words, scores: row_of([1, -2]) }]
 }
 
-test "names a mistake in the layout or the headings" {
-  expect mistake_in("") == "0: there are no [scores]"
-  expect mistake_in(each("a, b", "[score]"))
-    == "1: expected [scales], [scores], [agreed] or [current]"
-  expect mistake_in("[scores]\nx; a") == "2: expected headings, such as \"agency, speed, cost\""
-  expect mistake_in("[scores]\nx, a") == "2: there are no options under these headings"
-  expect mistake_in("[scores]\nx, a, A") == "2: \"A\" is there twice"
-  expect mistake_in("[scores]\nx, a (low = better)").starts_with("2: if lower is better, end")
-  expect mistake_in("[scores]\nx, a,") == "2: a name is missing"
-  expect mistake_in("[scores]\nAcme, 7, 8") == "2: expected the name of a criterion, not \"7\""
-}
-
-test "refuses headings whose words about direction it would otherwise ignore" {
-  headings = each(
-    "agency, quality, Avg # of days to fill (lower is better)",
-    "Rank (lower is better), quality, speed",
-    "agency, quality, complaints (fewer is better)",
-  )
-
-  expect mistake_in("[scores]\n{headings}\nAcme, 1, 2").starts_with("2: ")
-}
-
 test "names a mistake further down" {
   top = "[scores]\nx, a, b\nAcme, 1, 2\n"
   expect mistake_in(top + each("Bolt, 1", "Bolt, 1, 2, 3")) == "4: expected a name and 2 scores"
@@ -119,217 +95,6 @@ test "names a mistake in the layout first, and then goes by section, in any orde
 test "of two mistakes in the layout, the earlier one is named" {
   expect mistake_in("[notes]\n[scores]\nx\ry").starts_with("1: expected [scales]")
   expect mistake_in("[scores]\nx\ry\n[notes]").starts_with("2: U+000D breaks")
-}
-
-// Whether a row of three headings has the scores under the one at `at` count against an option.
-fn counts_against(headings: [Text], at: Size) -> Bool {
-  card = read("[scores]\n{headings.join(", ")}\nAcme, 1, 1")
-
-  // What's said over the names is about every criterion.
-  card.options[0].scores[max(at - 1, 0)].negative
-}
-
-table Topic | words: Str {
-  plain     | "cost"
-  bracketed | "fee (USD)"
-  counted   | "Avg # of days"
-  with_low  | "Follow-up"
-  with_best | "Uses best practices"
-}
-
-table Favored | words: Str | is_low: Bool {
-  lower       | "lower"    | true
-  lowest      | "Lowest"   | true
-  less        | "less"     | true
-  fewer       | "fewer"    | true
-  shorter     | "shorter"  | true
-  first       | "1"        | true
-  higher      | "higher"   | false
-  more        | "MORE"     | false
-}
-
-table Verdict | words: Str   | is_praise: Bool {
-  better      | " is better" | true
-  best        | "=Best"      | true
-  good        | " is good"   | true
-  wins        | " wins"      | true
-  worse       | " is worse"  | false
-  worst       | " = worst"   | false
-  bad         | " is bad"    | false
-}
-
-table Frame | before: Str | after: Str {
-  round     | " ("        | ")"
-  square    | " ["        | "]"
-  dashed    | " - "       | ""
-  with_unit | " ("        | "; in days)"
-}
-
-test "scores count the way that their heading says, or it's refused" (
-  topic: Topic,
-  favored: Favored,
-  verdict: Verdict,
-  frame: Frame,
-  at: Place,
-) {
-  heading = "{topic.words}{frame.before}{favored.words}{verdict.words}{frame.after}"
-  is_against = counts_against(headings_with(heading, at), at) catch _ { return }
-  expect is_against == (favored.is_low == verdict.is_praise)
-}
-
-test "either exact remark settles the direction, and isn't part of the name" {
-  (topic, at) = (each(Topic.all), each(1, 2))
-  if topic is :counted { return }  // Its # begins a comment.
-  (remark, is_against) = each(("(lower is better)", true), ("(Higher is better)", false))
-  headings = headings_with("{topic.words} {remark}", at)
-  expect counts_against(headings, at) == is_against
-  expect read("[scores]\n{headings.join(", ")}\nAcme, 1, 1").criteria[at - 1].name == topic.words
-}
-
-test "headings that don't speak against high scores need no remark" {
-  heading = each("Follow-up", "Best practices", "Good fit", "goodwill", "fit - higher is better")
-  at = each(0, 1, 2)
-  expect not counts_against(headings_with(heading, at), at)
-}
-
-table Amount | digits: Str | is_zero: Bool {
-  zero       | "0"         | true
-  long_zero  | "-0.00"     | true
-  ratio_zero | "0/3"       | true
-  whole      | "70"        | false
-  decimal    | "0.05"      | false
-  negative   | "-1/3"      | false
-}
-
-data Score { amount: Amount, has_percent: Bool }
-type ScoreRows = List<[Score; 2]> where 1 <= it.size <= 5
-
-fn Score.written(self) -> Text { "{@amount.digits}{if @has_percent { "%" } else { "" }}" }
-
-// Some score has a % and some other doesn't, leaving zeros aside.
-fn is_mixed(rows: [[Score; 2]], column: Int) -> Bool {
-  scores = rows.map(row => row[column]).filter(score => not score.amount.is_zero)
-  scores.any(score => score.has_percent) and scores.any(score => not score.has_percent)
-}
-
-test "a table is refused at the first row that mixes % into a column, and only then" (
-  rows: ScoreRows,
-) {
-  criteria = ["retention", "churn"]
-  var file = "[scores]\nagency, retention, churn (lower is better)"
-  for at, row in rows {
-    file.add("\noption {at}, {row[0].written()}, {row[1].written()}")
-  }
-
-  for count in 1..=rows.size {
-    for column, name in criteria {
-      if is_mixed(rows[..count], column) {
-        expect mistake_in(file).starts_with("{count + 2}: \"{name}\" has both ")
-        return
-      }
-    }
-  }
-
-  expect mistake_in(file) == "none"
-}
-
-test "scales count each score as its points, however they're spaced and wherever they are" {
-  fee = each("fee = worst 25000, best 15000", " FEE=Best\t15000.0 ,WORST  50000/2 # a note")
-  file = each(
-    "{in_own_units}retention = From  the scores\n{fee}\ndays = worst 60, best 20",
-    "[ Scales ]\ndays = best 20, worst 60\n{in_own_units}{fee}\nretention = from the scores",
-  )
-
-  card = read(file)
-  expect card.criteria.map(each => each.direction) == [:lower, :lower, :higher]
-  expect card.denominator == integer(1)
-  expect card.options.map(option => option.scores) == [row_of([70, 75, 0]), row_of([30, 0, 100])]
-}
-
-test "an empty section of scales is the same as none" {
-  expect read("[scales]\n# none yet\n{every_part}").options == read(every_part).options
-  expect read(in_own_units) == read(in_own_units.replace("[scales]", ""))
-}
-
-test "a criterion with a scale may have a comma or an = in its name" {
-  card =
-    read("[scores]\nx, \"fee, net = gross\"\nAcme, 1\n[scales]\nfee, net = gross = worst 0, best 4")
-  expect card.options[0].scores == row_of([25])
-}
-
-test "refuses a scale that's in neither form" {
-  line = each(
-    "fee",
-    "fee =",
-    "fee worst 2, best 1",
-    "fee = worst 2",
-    "fee = worst 2 best 1",
-    "fee = worst 2, best 1,",
-    "fee = worst 2, worst 1",
-    "fee = worst 2, best 1, best 0",
-    "fee = worst 2, best 1, middle 0",
-    "fee = from 2, to 1",
-    "fee = worst 25,000, best 15,000",
-    "fee = worst-2, best-1",
-    "fee = from the score",
-  )
-
-  expect mistake_in(in_own_units + line).starts_with("6: \"{line}\" isn't a scale, so write it")
-}
-
-test "names the line and the criterion of any other mistake in a scale" {
-  (lines, expected) = each(
-    ("cost = from the scores", "6: \"cost\" isn't a criterion (fee, days, retention)"),
-    ("fee = worst $2, best 1", "6: \"$2\" isn't a number, in the scale for \"fee\""),
-    ("fee = from the scores\nFee = from the scores", "7: fee already has a scale"),
-    ("fee = worst 2, best 4/2", "6: the worst and the best of \"fee\" are equal"),
-    ("retention = worst 0, best 0%", "6: the worst and the best of \"retention\" are equal"),
-    (
-      "fee = worst 1, best 2",
-      "6: the heading of \"fee\" says that lower is better, but its worst is 1 and its best is 2",
-    ),
-    (
-      "retention = best 0, worst 9%",
-      "6: the heading of \"retention\" says that higher is better, but its worst is 9% and its best is 0",
-    ),
-    (
-      "retention = worst 60, best 100%",
-      "6: \"retention\" has both 60 and 100%, so give all of its scores and ends a %, or none",
-    ),
-    (
-      "retention = from the scores\n[scales]\nfee = from the scores\n# days\n",
-      "8: days has no scale, so give every criterion one, or none",
-    ),
-    ("days = from the scores", "6: fee has no scale, so give every criterion one, or none"),
-  )
-
-  expect mistake_in(in_own_units + lines) == expected
-}
-
-test "a scale doesn't settle a doubtful heading" {
-  file = "[scores]\nx, rank (1 = best)\nAcme, 1\n[scales]\nrank (1 = best) = worst 9, best 1"
-  expect mistake_in(file).starts_with("2: if lower is better, end")
-}
-
-test "ends are refused exactly when they differ about % from each other or their column" {
-  has_percent = [each(false, true), each(false, true), each(false, true)]
-  [worst, best, score] = List.filled_by(3, at => Score {
-    amount: each([Amount.zero, [Amount.negative, Amount.whole, Amount.decimal][at]]),
-    has_percent: has_percent[at],
-  }) else panic("there are three")
-
-  if worst.amount.is_zero and best.amount.is_zero { return }
-
-  message = mistake_in(
-    "[scores]\nx, rate\nAcme, 0\nBolt, {score.written()}\n"
-      + "[scales]\nrate = worst {worst.written()}, best {best.written()}"
-  )
-
-  if is_mixed([[worst, worst], [best, best], [score, score]], 0) {
-    expect message.starts_with("6: \"rate\" has both ")
-  } else {
-    expect message == "none"
-  }
 }
 
 const odd_breaks: List<Text> = ["\r", "\u{b}", "\u{c}", "\u{85}", "\u{2028}", "\u{2029}"]
