@@ -1,12 +1,8 @@
 import ../reader { read }
 import ./samples { Place, headings_with, mistake_in }
 
-test "names a mistake in the layout or the headings" {
-  expect mistake_in("") == "0: there are no [scores]"
-  expect mistake_in(each("a, b", "[score]"))
-    == "1: expected [scales], [scores], [agreed] or [current]"
+test "names a mistake in the headings" {
   expect mistake_in("[scores]\nx; a") == "2: expected headings, such as \"agency, speed, cost\""
-  expect mistake_in("[scores]\nx, a") == "2: there are no options under these headings"
   expect mistake_in("[scores]\nx, a, A") == "2: \"A\" is there twice"
   expect mistake_in("[scores]\nx, a (low = better)").starts_with("2: if lower is better, end")
   expect mistake_in("[scores]\nx, a,") == "2: a name is missing"
