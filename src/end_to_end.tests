@@ -1,10 +1,8 @@
 // Types a generated scorecard, and checks the printed report against what the typed words mean.
-import ./analysis
-import ./helpers { Start }
+import ./helpers { Start, report_of }
 import ./model { Triple, dot, minus }
 import ./printed { Cells, Ratio, under, without }
 import ./reader
-import ./report
 import ./typed { Number, Typed }
 
 // Some of these have the marks that a list of names is made with.
@@ -56,8 +54,7 @@ fn Draft.written(self) -> Text {
 }
 
 fn Draft.report(self, should_round: Bool = false) -> Text {
-  card = reader.read(@written())
-  report.write(card, analysis.analyze(card, should_round))
+  report_of(reader.read(@written()), should_round)
 }
 
 // Higher is better in these.

@@ -1,9 +1,7 @@
 // Types a generated scorecard that has scales, and checks its report against a plain model.
-import ./analysis
-import ./helpers { Small, Start }
+import ./helpers { Small, Start, agreed_lines, report_of }
 import ./printed { Cells, Ratio, under, without }
 import ./reader
-import ./report
 
 const criteria: List<Text> = ["a", "b", "c"]
 
@@ -63,11 +61,7 @@ fn Draft.points(self, at: Int, mark: Int) -> Ratio {
 
 // The preferences come first, so that they have the same line numbers with scales and without.
 fn Draft.file(self, headings: [Text], score: fn(Int, Int) -> Text) -> Text {
-  var file = "[agreed]\n"
-  for row in @agreed {
-    file.add("{row[0] + 2} * a + {row[1] + 2} * b + {row[2] + 2} * c >= 200%\n")
-  }
-
+  var file = "[agreed]\n{agreed_lines(@agreed)}"
   if @current is some(start) {
     file.add("[current]\n")
     for at, name in criteria { file.add("{name} = {start.parts[at]}\n") }
@@ -81,10 +75,7 @@ fn Draft.file(self, headings: [Text], score: fn(Int, Int) -> Text) -> Text {
   file
 }
 
-fn Draft.report_on(self, file: Str) -> Text {
-  card = reader.read(file)
-  report.write(card, analysis.analyze(card, @should_round))
-}
+fn Draft.report_on(self, file: Str) -> Text { report_of(reader.read(file), @should_round) }
 
 fn Draft.report(self) -> Text {
   var headings = Cells(), scales = "[scales]\n"
@@ -117,12 +108,8 @@ fn short(number: Ratio) -> Text {
   mark + digits.trim_suffix("0").trim_suffix("0").trim_suffix(".")
 }
 
-fn cells_of(text: Str) -> Cells {
-  text.replace("\n", "  |  ")
-    .split_text("  ")
-    .filter(cell => not cell.is_blank())
-    .map(cell => copy cell.trim())
-}
+// Returns all of a report's cells, with a | for each line break.
+fn cells_of(text: Str) -> Cells { printed.cells(text.replace("\n", "  |  ")) }
 
 test "every answer is as if the exact points had been typed" (draft: Draft) {
   // A total is the only number that's followed by a rounded one with no %.

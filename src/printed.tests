@@ -3,6 +3,11 @@ import ./model { Triple }
 
 pub type Cells = List<Text>
 
+// Cells are two or more spaces apart.
+pub fn cells(line: Str) -> Cells {
+  line.split_text("  ").filter(cell => not cell.is_blank()).map(cell => copy cell.trim())
+}
+
 // Returns the indented lines under the first heading that starts this way, split into their cells.
 pub fn under(report: Str, heading: Str) -> List<Cells> {
   lines = report.lines()
@@ -11,9 +16,7 @@ pub fn under(report: Str, heading: Str) -> List<Cells> {
   for line in lines[top + 1..] {
     if line.is_empty() or line == "  Nobody." { continue }
     if not line.starts_with("  ") { break }
-    rows.push(
-      line.split_text("  ").filter(cell => not cell.is_blank()).map(cell => copy cell.trim())
-    )
+    rows.push(cells(line))
   }
 
   rows
@@ -69,8 +72,8 @@ pub fn number(cell: Str) -> Ratio {
 fn common_multiple(a: Int, b: Int) -> Int { a / a.gcd(b) * b }
 
 // Reads three weights, and checks that none is negative and that they add up to exactly one.
-pub fn weights(cells: [Text]) -> Triple {
-  [a, b, c] = cells.map(cell => number(cell)) else panic("{cells} aren't three weights")
+pub fn weights(shares: [Text]) -> Triple {
+  [a, b, c] = shares.map(cell => number(cell)) else panic("{shares} aren't three weights")
   whole = common_multiple(common_multiple(a.below, b.below), c.below)
   point = [whole / a.below * a.above, whole / b.below * b.above, whole / c.below * c.above]
   expect point.all(part => part >= 0) and point.sum() == whole

@@ -1,10 +1,7 @@
-import ./helpers { card_of }
+import ./helpers { card_of, report_of }
 import ./printed
 
-fn report_on(options: Str, agreed: Str = "") -> Text {
-  card = card_of(options, agreed)
-  write(card, analysis.analyze(card))
-}
+fn report_on(options: Str, agreed: Str = "") -> Text { report_of(card_of(options, agreed)) }
 
 test "without current weights it uses the middle of the acceptable ones, and says so" {
   expect report_on("Acme, 1, 2, 3", "a = 0").contains("""

@@ -1,4 +1,4 @@
-import ./helpers { row_of, weights_of }
+import ./helpers { Small, row_of, weights_of }
 
 test "finds the weights with the widest margin" {
   found = find_weights(2, [], [row_of([3, -1]), row_of([-1, 1])]) else panic("there are some")
@@ -23,8 +23,6 @@ test "the checks reject wrong evidence" {
   expect not refutes(row_of(each([0, 0], [2, 1], [0, 1], [-1, -1])), 2, weak, strict)
   expect not meets(weights_of(each([1, 1], [2, 1], [1, 2])), 2, weak, strict)
 }
-
-type Small = Int where -2 <= it <= 2
 
 fn rows_of(rows: [[Small; 4]]) -> List<Row> { rows.map(row => row.map(number => integer(number))) }
 

@@ -1,4 +1,4 @@
-import ./helpers { row_of }
+import ./helpers { Small, row_of }
 
 fn at_least(bound: Int, row: [Int]) -> Constraint {
   Constraint { row: row_of(row), at_least: integer(bound) }
@@ -22,8 +22,6 @@ test "explains why there's no solution" {
     == :infeasible(row_of([0, 2, 1]))
 }
 
-// Small numbers make ties and stalls common.
-type Small = Int where -2 <= it <= 2
 type Cost = Int where 0 <= it <= 2
 
 test "every answer's evidence holds" (prices: [Cost; 4], rows: List<([Small; 4], Small)>) {
