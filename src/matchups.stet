@@ -12,13 +12,16 @@ pub type Matchup =
 
 spec fn can_be_ahead(card: Scorecard, option: Int, rival: Int) -> Bool {
   any weights: Weights {
-    card.accepts(weights) and card.points(option, weights) > card.points(rival, weights)
+    card.accepts(weights)
+      and card.weighted_total(option, weights) > card.weighted_total(rival, weights)
   }
 }
 
 spec fn is_always_ahead(card: Scorecard, option: Int, rival: Int) -> Bool {
   every weights: Weights {
-    if card.accepts(weights) { card.points(option, weights) > card.points(rival, weights) }
+    if card.accepts(weights) {
+      card.weighted_total(option, weights) > card.weighted_total(rival, weights)
+    }
   }
 }
 

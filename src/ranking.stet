@@ -9,7 +9,9 @@ pub data Rank { place: Int, option: Size }
 fn by_total(card: Scorecard, weights: Weights) -> List<Size> {
   claim is_permutation(result, card.all_options())
   claim every at, option in result {
-    every later in result[at..] { card.points(option, weights) >= card.points(later, weights) }
+    every later in result[at..] {
+      card.weighted_total(option, weights) >= card.weighted_total(later, weights)
+    }
   }
 
   totals = card.options.map(option => weights.weigh(option.scores))
@@ -19,7 +21,7 @@ fn by_total(card: Scorecard, weights: Weights) -> List<Size> {
 }
 
 spec fn count_ahead(card: Scorecard, weights: Weights, options: [Size], option: Int) -> Int {
-  options.count(rival => card.points(rival, weights) > card.points(option, weights))
+  options.count(rival => card.weighted_total(rival, weights) > card.weighted_total(option, weights))
 }
 
 pub fn rank(card: Scorecard, weights: Weights) -> List<Rank> {
@@ -53,7 +55,7 @@ pub fn rank(card: Scorecard, weights: Weights) -> List<Rank> {
 proof fn ahead_of_new_place(card: Scorecard, weights: Weights, order: [Size], at: Int) {
   require 0 <= at < order.size
   require every i, rival in order {
-    (i < at) == (card.points(rival, weights) > card.points(order[at], weights))
+    (i < at) == (card.weighted_total(rival, weights) > card.weighted_total(order[at], weights))
   }
 
   claim count_ahead(card, weights, order, order[at]) == at

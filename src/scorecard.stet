@@ -41,14 +41,17 @@ pub spec fn Scorecard.accepts(self, weights: Weights) -> Bool {
   weights.parts.size == @criteria.size and all_hold(@preferences, weights)
 }
 
-// An option's weighted total, on a scale that's the same for all the options.
-pub spec fn Scorecard.points(self, option: Int, weights: Weights) -> Int {
+// An option's weighted total, multiplied by both denominators to make it whole. Under one
+// weighting, those are the same for all the options.
+pub spec fn Scorecard.weighted_total(self, option: Int, weights: Weights) -> Int {
   if 0 <= option < @options.size { weighed(@options[option].scores, weights) } else { 0 }
 }
 
 // A tie for first place counts.
 pub spec fn Scorecard.is_first(self, option: Int, weights: Weights) -> Bool {
-  every rival in 0..@options.size { @points(option, weights) >= @points(rival, weights) }
+  every rival in 0..@options.size {
+    @weighted_total(option, weights) >= @weighted_total(rival, weights)
+  }
 }
 
 pub fn Scorecard.criterion_names(self) -> List<Text> { @criteria.map(criterion => criterion.name) }
@@ -66,7 +69,7 @@ pub fn Scorecard.all_options(self) -> List<Size> {
 // Returns the row whose total is how far the option is ahead of its rival.
 pub fn Scorecard.lead(self, option: Size, rival: Size) -> Row {
   claim every weights: Weights {
-    weighed(result, weights) == @points(option, weights) - @points(rival, weights)
+    weighed(result, weights) == @weighted_total(option, weights) - @weighted_total(rival, weights)
   }
 
   add_multiple(@options[option].scores, integer(-1), @options[rival].scores)
@@ -75,12 +78,14 @@ pub fn Scorecard.lead(self, option: Size, rival: Size) -> Row {
 // Finds acceptable weights that put the option as far ahead of its rival as it can get.
 pub fn Scorecard.find_ahead(self, option: Size, rival: Size) -> Weights? {
   claim if result is some(found) {
-    @accepts(found) and @points(option, found) > @points(rival, found)
+    @accepts(found) and @weighted_total(option, found) > @weighted_total(rival, found)
   }
 
   claim if result is none {
     every weights: Weights {
-      if @accepts(weights) { @points(option, weights) <= @points(rival, weights) }
+      if @accepts(weights) {
+        @weighted_total(option, weights) <= @weighted_total(rival, weights)
+      }
     }
   }
 
@@ -98,8 +103,12 @@ pub fn Scorecard.leaders(self, weights: Weights) -> List<Size> {
   for at, option in @options {
     invariant if best is some(top) {
       leaders.size > 0
-        and every leader in leaders { leader < at and @points(leader, weights) == top.value() }
-        and every done in 0..at { @points(done, weights) < top.value() or leaders.has(done) }
+        and every leader in leaders {
+          leader < at and @weighted_total(leader, weights) == top.value()
+        }
+        and every done in 0..at {
+          @weighted_total(done, weights) < top.value() or leaders.has(done)
+        }
     } else {
       at == 0 and leaders.is_empty()
     }
@@ -126,9 +135,13 @@ pub fn Scorecard.broken_by(self, weights: Weights) -> List<Preference> {
   @preferences.filter(preference => not meets(weights, @criteria.size, preference.rows, []))
 }
 
-// An option's weighted total, in points, or else in the units that its scores were entered in.
+// An option's weighted total as the report shows it: in points if there are scales, and otherwise
+// in the units that its scores were entered in.
 pub fn Scorecard.total(self, option: Size, weights: Weights) -> Fraction {
-  claim result.is_ratio(@points(option, weights), weights.whole.value() * @denominator.value())
+  claim result.is_ratio(
+    @weighted_total(option, weights),
+    weights.whole.value() * @denominator.value(),
+  )
 
   Fraction(weights.weigh(@options[option].scores), weights.whole.mul(@denominator))
 }

@@ -11,16 +11,18 @@ spec fn dethrones(card: Scorecard, leader: Int, shift: Shift) -> Bool {
   shift.rival < card.options.size
     and card.accepts(shift.caught)
     and card.accepts(shift.ahead)
-    and card.points(shift.rival, shift.caught) >= card.points(leader, shift.caught)
-    and card.points(shift.rival, shift.ahead) > card.points(leader, shift.ahead)
+    and card.weighted_total(shift.rival, shift.caught) >= card.weighted_total(leader, shift.caught)
+    and card.weighted_total(shift.rival, shift.ahead) > card.weighted_total(leader, shift.ahead)
 }
 
 spec fn catches_up(card: Scorecard, rival: Int, leader: Int, weights: Weights) -> Bool {
-  card.accepts(weights) and card.points(rival, weights) >= card.points(leader, weights)
+  card.accepts(weights)
+    and card.weighted_total(rival, weights) >= card.weighted_total(leader, weights)
 }
 
 spec fn overtakes(card: Scorecard, rival: Int, leader: Int, weights: Weights) -> Bool {
-  card.accepts(weights) and card.points(rival, weights) > card.points(leader, weights)
+  card.accepts(weights)
+    and card.weighted_total(rival, weights) > card.weighted_total(leader, weights)
 }
 
 // Whether there's a shift, and it moves no more weight than getting to these weights does.

@@ -10,7 +10,9 @@ pub type Standing =
   | ruled_out(rivals: List<Size>)  // At least one of these is always ahead of it.
 
 spec fn keeps_up(card: Scorecard, option: Int, rivals: [Size], weights: Weights) -> Bool {
-  every rival in rivals { card.points(option, weights) >= card.points(rival, weights) }
+  every rival in rivals {
+    card.weighted_total(option, weights) >= card.weighted_total(rival, weights)
+  }
 }
 
 spec fn can_keep_up(card: Scorecard, option: Int, rivals: [Size]) -> Bool {
@@ -21,7 +23,7 @@ spec fn can_keep_up(card: Scorecard, option: Int, rivals: [Size]) -> Bool {
 
 spec fn is_first_alone(card: Scorecard, option: Int, weights: Weights) -> Bool {
   every rival in 0..card.options.size {
-    rival == option or card.points(option, weights) > card.points(rival, weights)
+    rival == option or card.weighted_total(option, weights) > card.weighted_total(rival, weights)
   }
 }
 
@@ -73,7 +75,7 @@ fn find_outright_win(card: Scorecard, option: Size) -> Weights? {
   for rival in 0..card.options.size {
     invariant every weights: Weights {
       all_positive(leads, weights) == every done in 0..rival {
-        done == option or card.points(option, weights) > card.points(done, weights)
+        done == option or card.weighted_total(option, weights) > card.weighted_total(done, weights)
       }
     }
 
