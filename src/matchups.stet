@@ -1,6 +1,5 @@
 // Decides who always beats whom.
-import ./scorecard { Scorecard, rows_of }
-import ./search { find_weights }
+import ./scorecard { Scorecard }
 import ./weights { Weights }
 
 // How an option does against one rival, over all the acceptable weights.
@@ -46,19 +45,11 @@ pub proof fn same_matchup(
   claim is_true_matchup(other, option, rival, matchup)
 }
 
-fn can_keep_up(card: Scorecard, option: Size, rival: Size) -> Bool {
-  claim result == not is_always_ahead(card, rival, option)
-
-  var rows = rows_of(card.preferences)
-  rows.push(card.lead(option, rival))
-  find_weights(card.criteria.size, rows, []) is not none
-}
-
 pub fn find_matchup(card: Scorecard, option: Size, rival: Size) -> Matchup {
   claim is_true_matchup(card, option, rival, result)
 
   // This settles most pairs, so it's asked first.
   if card.find_ahead(rival, option) is not none { return :sometimes_behind }
-  if not can_keep_up(card, rival, option) { return :always_ahead }
+  if card.find_keeping_up(rival, [option]) is none { return :always_ahead }
   if card.find_ahead(option, rival) is not none { :ahead_or_level } else { :always_level }
 }

@@ -92,6 +92,37 @@ pub fn Scorecard.find_ahead(self, option: Size, rival: Size) -> Weights? {
   find_weights(@criteria.size, rows_of(@preferences), [@lead(option, rival)])
 }
 
+pub spec fn keeps_up(card: Scorecard, option: Int, rivals: [Size], weights: Weights) -> Bool {
+  every rival in rivals {
+    card.weighted_total(option, weights) >= card.weighted_total(rival, weights)
+  }
+}
+
+pub spec fn can_keep_up(card: Scorecard, option: Int, rivals: [Size]) -> Bool {
+  any weights: Weights {
+    card.accepts(weights) and keeps_up(card, option, rivals, weights)
+  }
+}
+
+// Finds acceptable weights under which none of these rivals is ahead of the option.
+pub fn Scorecard.find_keeping_up(self, option: Size, rivals: [Size]) -> Weights? {
+  claim if result is some(found) { @accepts(found) and keeps_up(self, option, rivals, found) }
+
+  claim if result is none { not can_keep_up(self, option, rivals) }
+
+  var rows = rows_of(@preferences)
+  for at, rival in rivals {
+    invariant every weights: Weights {
+      none_negative(rows, weights)
+        == (all_hold(@preferences, weights) and keeps_up(self, option, rivals[..at], weights))
+    }
+
+    rows.push(@lead(option, rival))
+  }
+
+  find_weights(@criteria.size, rows, [])
+}
+
 // Returns the options that come first under these weights.
 pub fn Scorecard.leaders(self, weights: Weights) -> List<Size> {
   claim every option in result { option < @options.size and @is_first(option, weights) }

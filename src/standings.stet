@@ -1,25 +1,13 @@
 // Decides whether an option can win.
 import ./percents { to_whole_percents }
-import ./scorecard { Scorecard, all_hold, rows_of }
-import ./search { all_positive, find_weights, none_negative }
+import ./scorecard { Scorecard, can_keep_up, rows_of }
+import ./search { all_positive, find_weights }
 import ./weights { Row, Weights }
 
 pub type Standing =
   | wins(Weights)  // These put it first alone. Until they're rounded, they give its widest lead.
   | ties(Weights)  // These give it a share of first place, which is the best that it can do.
   | ruled_out(rivals: List<Size>)  // At least one of these is always ahead of it.
-
-spec fn keeps_up(card: Scorecard, option: Int, rivals: [Size], weights: Weights) -> Bool {
-  every rival in rivals {
-    card.weighted_total(option, weights) >= card.weighted_total(rival, weights)
-  }
-}
-
-spec fn can_keep_up(card: Scorecard, option: Int, rivals: [Size]) -> Bool {
-  any weights: Weights {
-    card.accepts(weights) and keeps_up(card, option, rivals, weights)
-  }
-}
 
 spec fn is_first_alone(card: Scorecard, option: Int, weights: Weights) -> Bool {
   every rival in 0..card.options.size {
@@ -40,27 +28,6 @@ pub spec fn is_true_standing(card: Scorecard, option: Int, standing: Standing) -
       if card.accepts(weights) { not card.is_first(option, weights) }
     }
   }
-}
-
-// Finds acceptable weights under which none of these rivals is ahead of the option.
-fn find_keeping_up(card: Scorecard, option: Size, rivals: [Size]) -> Weights? {
-  claim if result is some(found) {
-    card.accepts(found) and keeps_up(card, option, rivals, found)
-  }
-
-  claim if result is none { not can_keep_up(card, option, rivals) }
-
-  var rows = rows_of(card.preferences)
-  for at, rival in rivals {
-    invariant every weights: Weights {
-      none_negative(rows, weights)
-        == (all_hold(card.preferences, weights) and keeps_up(card, option, rivals[..at], weights))
-    }
-
-    rows.push(card.lead(option, rival))
-  }
-
-  find_weights(card.criteria.size, rows, [])
 }
 
 fn find_outright_win(card: Scorecard, option: Size) -> Weights? {
@@ -93,7 +60,7 @@ fn fewest_rivals(card: Scorecard, option: Size, rivals: [Size]) -> List<Size> {
   var needed = rivals.sorted()
   for suspect in rivals {
     others = needed.filter(rival => rival != suspect)
-    if find_keeping_up(card, option, others) is none { needed = others }
+    if card.find_keeping_up(option, others) is none { needed = others }
   }
 
   needed
@@ -108,7 +75,7 @@ pub fn find_standing(card: Scorecard, option: Size) -> Standing {
   loop {
     invariant every rival in rivals { rival < card.options.size }
 
-    found = find_keeping_up(card, option, rivals)
+    found = card.find_keeping_up(option, rivals)
       else return :ruled_out(fewest_rivals(card, option, rivals))
     leaders = card.leaders(found)
     if leaders.has(option) {
