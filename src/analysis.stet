@@ -46,8 +46,7 @@ spec fn are_true_matchups(card: Scorecard, matchups: [List<Matchup>]) -> Bool {
 fn all_matchups(card: Scorecard) -> List<List<Matchup>> {
   claim are_true_matchups(card, result)
 
-  // Only a search whose answer is yes or no can skip the repeats. In the others, they may decide
-  // which of several equally good answers is found.
+  // A matchup has only one right answer, so leaving out the repeats can't change it.
   lean = Scorecard { ..card, preferences: without_repeats(card.preferences) }
   options = card.all_options()
   matchups = options.map(option => options.map(rival => find_matchup(lean, option, rival)))

@@ -1,4 +1,8 @@
-// Finds the preferences that say nothing new, so that no time is spent on them.
+// Leaves out the preferences that say nothing new, to save time.
+//
+// The searches for corners, matchups and contradictions do without them, since their answers are
+// the same either way. Those for winners and shifts keep every line, because a repeat can decide
+// which of several equally good answers the solver finds.
 import ./scorecard { Preference, all_hold }
 import ./search { none_negative }
 import ./weights { Row, Weights, is_never_negative, reduced, weighed }
