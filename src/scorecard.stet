@@ -107,7 +107,6 @@ pub spec fn can_keep_up(card: Scorecard, option: Int, rivals: [Size]) -> Bool {
 // Finds acceptable weights under which none of these rivals is ahead of the option.
 pub fn Scorecard.find_keeping_up(self, option: Size, rivals: [Size]) -> Weights? {
   claim if result is some(found) { @accepts(found) and keeps_up(self, option, rivals, found) }
-
   claim if result is none { not can_keep_up(self, option, rivals) }
 
   var rows = rows_of(@preferences)
