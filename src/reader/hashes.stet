@@ -5,7 +5,7 @@ import ./line { Line }
 import ./remarks { may_favor_low, split_remark }
 
 // A # only begins a comment if it stands alone, since names such as "#1 Staffing" have one too. It
-// stands alone between ASCII spaces or the ends of the line, and quotes make no difference.
+// stands alone between ASCII spaces or the ends of the line, even inside quotes.
 pub fn split_comment(line: Str) -> (Str, Str) {
   for at, byte in line.bytes {
     if byte == '#'
