@@ -128,7 +128,7 @@ If a scorecard mixes dollars, days, marks and rates, the largest numbers swamp t
 
 **With `from the scores`, adding an option can reorder the others,** and so can removing one. A new worst or best score moves an end, which changes the other options' points. Give the ends yourself if the list of options may change.
 
-The report shows the ends, and everyone's points:
+The report shows the ends, and then everyone's points:
 
     How the scores count
       fee      lower is better   0 points at 25000, 100 at 15000
@@ -141,7 +141,7 @@ The report shows the ends, and everyone's points:
       Birch  100 (capped)  ~66.67   100
       Cedar  0 (capped)    0        100
 
-With scales, points and totals that aren't exact to two decimals are shown only rounded. Weights and shifts stay exact, and places and ties go by the exact values.
+With scales, points and totals that aren't exact to two decimals are shown only rounded. Weights and shifts stay exact, and places and ties go by the exact values, so two totals that look the same may have different places.
 
 ## Whole percents
 
